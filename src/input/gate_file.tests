@@ -1,0 +1,63 @@
+const sample = """
+  # A comment
+  sill elevation = -2.400 m
+  width = 9.000 m
+  radius = 10.000 m
+  trunnion height = 6.000 m
+  heads = 0.000 m to 1.000 m step 0.500 m
+  openings = 0.100 m, 1.000 m to 2.000 m step 1.000 m
+  """
+
+// Returns the mistake in the sample once `before` is replaced with `after`.
+fn mistake_after(before: Str, after: Str) -> Text {
+  _ = parse(sample.replace(before, after)) catch mistake {
+    return "{mistake.line else 0}: {mistake.message}"
+  }
+
+  "accepted"
+}
+
+test "the geometry and the grid are read, and the rest has defaults" {
+  plan = parse(each("", "\u{feff}") + sample.replace("\n", each("\n", "\r\n")))
+  expect plan.gate == Gate { sill_elevation: -2.4, width: 9, radius: 10, trunnion_height: 6 }
+  expect plan.heads.marks == [0, 0.5, 1]
+  expect plan.openings.marks == [0.1, 1, 2]
+  expect plan.name is none and plan.band == regime.default_band and plan.outlier_limit == 10
+}
+
+test "the optional settings are read" {
+  plan = parse(sample + "\nname = Gate #2\ntransition band = 1 to 1.5\noutlier limit = 25%")
+  expect plan.name == "Gate #2"
+  expect plan.band == Band { start: 1, end: 1.5 }
+  expect plan.outlier_limit == 25
+}
+
+test "a mistake is reported with its line" {
+  (before, after, expected) = each(
+    ("width = 9.000 m", "", "0: width: is missing"),
+    ("width = 9.000 m", "width", "3: expected a setting"),
+    ("width", "breadth", "3: breadth: isn't a setting"),
+    ("# A comment", "width = 8.000 m", "3: width: was already given on line 1"),
+    ("9.000 m", "9 m", `3: width: write "9 m" as "9.000 m"`),
+    ("9.000 m", "0.000 m", "3: width: must be more than zero"),
+    ("6.000 m", "10.000 m", "5: trunnion height: is measured from the sill"),
+    ("-2.400 m", "9223372036854775.807 m", "6: heads: the highest reservoir level"),
+    (" step 0.500 m", "", "6: heads: expected a range"),
+    ("0.500 m", "0.000 m", "6: heads: a range must"),
+    ("= 0.000 m", "= -1.000 m", "6: heads: a range must"),
+    ("0.500 m", "0.300 m", "6: heads: steps of 0.300 m don't land on 1.000 m"),
+    (
+      "1.000 m step 0.500 m",
+      "9223372036854775.807 m step 0.001 m",
+      "6: heads: the range has too many",
+    ),
+    ("0.000 m to 1.000 m step 0.500 m", "1.000 m", "6: heads: needs at least two values"),
+    ("0.100 m", "1.000 m", "7: openings: must rise"),
+    ("2.000 m step", "17.000 m step", "7: openings: the lip can't rise above 16.000 m"),
+    ("# A comment", "name = a\u{1b}b", "1: name: must be printable"),
+    ("# A comment", "transition band = 0.9 to 1.5", "1: transition band: expected"),
+    ("# A comment", "transition band = 1.5 to 1.5", "1: transition band: expected"),
+    ("# A comment", "outlier limit = 0%", "1: outlier limit: expected"),
+  )
+  expect mistake_after(before, after).starts_with(expected)
+}
