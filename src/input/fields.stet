@@ -16,3 +16,12 @@ pub fn Field.mistake(self, problem: Str) -> Mistake {
 pub fn Field.length(self) -> Length {
   length.parse(@text) else fail @mistake(length.complaint(@text))
 }
+
+// Reads a name that will be printed in the output.
+pub fn Field.label(self) -> Text {
+  if @text.is_empty() or @text.char_list().any(c => c.is_unsafe_to_print()) {
+    fail @mistake("must be printable text")
+  }
+
+  @text
+}

@@ -35,7 +35,7 @@ pub fn parse(text: Str) -> Plan {
   settings = read_settings(text)
   geometry = read_gate(settings)
   Plan {
-    name: if settings.fields.get(:gate_name) is some(field) { read_name(field) } else { none },
+    name: if settings.fields.get(:gate_name) is some(field) { field.label() } else { none },
     gate: geometry,
     heads: read_heads(settings.required(:heads), geometry),
     openings: read_openings(settings.required(:openings), geometry),
@@ -79,14 +79,6 @@ fn read_settings(text: Str) -> Settings {
 
 fn Settings.required(self, key: Key) -> Field {
   @fields.get(key) else fail Mistake { line: none, message: "{key.spelling}: is missing" }
-}
-
-fn read_name(field: Field) -> Text {
-  if field.text.is_empty() or field.text.char_list().any(c => c.is_unsafe_to_print()) {
-    fail field.mistake("must be printable text")
-  }
-
-  field.text
 }
 
 fn read_gate(settings: Settings) -> Gate {

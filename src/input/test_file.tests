@@ -1,0 +1,41 @@
+const header = "id,source,head,opening,discharge\n"
+
+fn mistake_in(text: Str) -> Text {
+  _ = parse(text) catch mistake { return "{mistake.line else 0}: {mistake.message}" }
+  "accepted"
+}
+
+test "field and model tests are read at full size" {
+  expect parse(
+    header + "F1,field,5.000 m,1.000 m,56.5 m3/s\nM1,model 1:4,0.500 m,0.100 m,0.25 m3/s\n"
+  )
+    == [
+      Measurement { id: "F1", source: :field, head: 5, opening: 1, discharge: 56.5 },
+      Measurement { id: "M1", source: :model(4), head: 2, opening: 0.4, discharge: 8.0 },
+    ]
+}
+
+test "a spreadsheet's export is read, with its columns in any order" {
+  text = "\u{feff}Discharge,Notes,ID,Source,Opening,Head\r\n2 m3/s,\"wet, windy\",F1,field, 1.000 m,0.500 m\r\n,,,,,\r\n"
+  expect parse(text)
+    == [Measurement { id: "F1", source: :field, head: 0.5, opening: 1, discharge: 2.0 }]
+}
+
+test "a mistake is reported with its line" {
+  (row, expected) = each(
+    ("F1,field,5.000 m,1.000 m,56 m3/s", "3: id: was already used on line 2"),
+    (",field,5.000 m,1.000 m,56 m3/s", "3: id: must be printable"),
+    ("F2,lab,5.000 m,1.000 m,56 m3/s", "3: source: expected"),
+    ("F2,model 1:0,5.000 m,1.000 m,56 m3/s", "3: source: expected"),
+    ("F2,model 1:9000000000000000000,5.000 m,1.000 m,56 m3/s", "3: source: the readings are too"),
+    ("F2,field,5.0 m,1.000 m,56 m3/s", `3: head: write "5.0 m" as "5.000 m"`),
+    ("F2,field,5.000 m,,56 m3/s", "3: opening: "),
+    ("F2,field,5.000 m,1.000 m,56", "3: discharge: expected"),
+    ("F2,field,5.000 m,1.000 m,NaN m3/s", "3: discharge: expected"),
+    ("F2,field,5.000 m", "3: "),
+  )
+  expect mistake_in(header + "F1,field,5.000 m,1.000 m,56 m3/s\n" + row).starts_with(expected)
+}
+
+expect mistake_in("id,source,head,opening\n") == "0: the header has no column named discharge"
+expect mistake_in("") == "0: the header has no column named id"
