@@ -6,6 +6,7 @@ folder src/hydraulics trusted
 folder src/fitting trusted
 folder src/lookup trusted
 folder src/input trusted
+folder src/output trusted
 
 // All that this program may access. If its code needs more, stet check says what to add.
 limits src/main.stet

@@ -36,6 +36,15 @@ pub spec fn holds_up(rows: [List<Discharge>], row: Int, column: Int) -> Bool {
 pub type Direction = head | opening
 pub data Fall { direction: Direction, head: Length, opening: Length }
 
+pub fn Fall.message(self) -> Text {
+  cause = match @direction {
+    :head => "the head rises to {length.text(@head)}, at an opening of {length.text(@opening)}"
+    :opening => "the opening widens to {length.text(@opening)}, at a head of {length.text(@head)}"
+  }
+
+  "discharge falls as {cause}"
+}
+
 pub fn Rating.new(
   take heads: Axis,
   take openings: Axis,

@@ -1,0 +1,35 @@
+const sample = """
+  head,level,m3/s at 0.000 m,m3/s at 1.000 m
+  1.000 m,101.000 m,0.000,10.000
+  2.000 m,102.000 m,0.000,20.000
+  """
+
+fn mistake_in(text: Str) -> Text {
+  _ = parse(text) catch mistake { return "{mistake.line else 0}: {mistake.message}" }
+  "accepted"
+}
+
+test "a damaged lookup is refused" {
+  (before, after, expected) = each(
+    ("head,", "depth,", "0: isn't a lookup"),
+    ("at 1.000 m", "at 1 m", "0: isn't a lookup"),
+    ("at 0.000 m", "at 2.000 m", "0: openings: must rise"),
+    ("2.000 m,102.000 m", "0.000 m,100.000 m", "0: heads: must rise"),
+    ("102.000 m", "103.000 m", "3: level: doesn't rise"),
+    ("101.000 m", "-9223372036854775.807 m", "2: level: is too far"),
+    ("20.000", "20.0", `3: "20.0" isn't a discharge`),
+    (",20.000", "", "3: "),
+    (
+      "20.000",
+      "9.999",
+      "0: discharge falls as the head rises to 2.000 m, at an opening of 1.000 m",
+    ),
+    ("m,0.000,20", "m,21.000,20", "0: discharge falls as the opening widens to 1.000 m"),
+  )
+  expect mistake_in(sample.replace(before, after)).starts_with(expected)
+}
+
+test "a lookup that's cut short anywhere is refused" {
+  expect parse(sample).sill_elevation == 100
+  expect mistake_in(sample[..each(0..sample.size)]) != "accepted"
+}
