@@ -11,3 +11,5 @@ folder src/output trusted
 // All that this program may access. If its code needs more, stet check says what to add.
 limits src/main.stet
   may read args
+  may edit $--out
+  only src/main, src/output/folder may use files

@@ -1,0 +1,41 @@
+// Tells the engineer why no table was built, and what to look at.
+pub module
+
+import /src/fitting/fit { NoFit }
+import /src/hydraulics/checks { Flaw }
+import /src/units/length
+import ./report
+
+// No report is written for a refused build, so this lists what became of each test.
+pub fn no_fit(failure: NoFit) -> Text {
+  var message = match failure.shortfall {
+    :no_tests => "there's no usable {failure.regime.label} test"
+    :no_agreement =>
+      "no more than half of the {failure.regime.label} tests are within the outlier limit"
+  }
+
+  for outcome in failure.outcomes {
+    status = match outcome.verdict {
+      :used(coefficient) =>
+        "{outcome.regime.label}, with a coefficient of {coefficient.to_fixed(4)}"
+      :set_aside(reason) => "set aside, because {report.explain(reason)}"
+    }
+
+    message.add("\n  {outcome.measurement.id}: {status}")
+  }
+
+  message
+}
+
+pub fn flaw(found: Flaw) -> Text {
+  place = "at a head of {found.head.to_fixed(3)} m and an opening of {length.text(found.opening)}"
+  advice = "Check the tests and the geometry, or end the transition band at a higher ratio."
+  match found.fault {
+    :falls_with_head => "discharge would fall as the head rises, {place}\n"
+      + "The orifice coefficient is too small beside the free-weir one.\n{advice}"
+    :falls_with_opening => "discharge would fall as the opening widens, {place}\n"
+      + "The orifice coefficient is too large beside the free-weir one.\n{advice}"
+    :jumps =>
+      "the two sides of a regime boundary differ by more than {checks.tolerance} m3/s, {place}"
+  }
+}
