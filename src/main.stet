@@ -8,27 +8,41 @@ import ./fitting/measurement { Measurement }
 import ./hydraulics/checks
 import ./input/fields { Mistake }
 import ./input/gate_file { Plan }
+import ./input/lookup_file
 import ./input/test_file
+import ./lookup/interpolation
 import ./lookup/rating
+import ./output/answer
 import ./output/folder { Documents }
 import ./output/lookup_csv
 import ./output/printed_table
 import ./output/refusals
 import ./output/report
-import ./units/length
+import ./units/length { Length }
 
 // Builds discharge tables for radial spillway gates.
 data Options { command: Command }
 
 type Command =
   | build(gate: cli.File, tests: cli.File, BuildOptions)  // write a table, a lookup and a report
+  | lookup(file: cli.File, Reading)  // print the discharge for a reading, from a build's lookup.csv
 
 data BuildOptions {
   out: cli.File,  // the folder to create, or an earlier build's to replace
 }
 
+data Reading {
+  head: Text?,    // the reservoir's height above the sill, such as "1.250 m"
+  level: Text?,   // the reservoir's elevation, in place of --head
+  opening: Text,  // the lip's height above the sill
+}
+
 Options is cli.Cli { command as "COMMAND" }
 BuildOptions is cli.Cli { out as "--out FOLDER" }
+
+Reading is cli.Cli {
+  head as "--head LENGTH", level as "--level LENGTH", opening as "--opening LENGTH"
+}
 
 // The ways that a run can fail. Each one holds the message for the user.
 type Failure = refused(Text) | bad_input(Text) | not_saved(Text)
@@ -54,6 +68,7 @@ fn complain(exit_code: u8, message: Str) -> u8 {
 fn run(command: Command) {
   match command {
     :build(gate, tests, options) => build(gate, tests, options.out)
+    :lookup(file, reading) => look_up(file, reading)
   }
 }
 
@@ -108,6 +123,33 @@ fn save(out: cli.File, inputs: [cli.File], documents: Documents) {
       error.Error(e) => "{out.text()}: {e}"
     })
   }
+}
+
+fn look_up(file: cli.File, reading: Reading) {
+  opening = read_length("--opening", reading.opening)
+  lookup = lookup_file.parse(read_text(file.path())) catch Mistake(e) {
+    fail bad_file(file.text(), e)
+  }
+
+  if read_head(reading, lookup.sill_elevation) is some(head)
+      and interpolation.look_up(lookup.rating, head, opening) is some(found) {
+    Console.print(answer.found(lookup.rating, head, opening, found).trim_end())
+  } else {
+    fail Failure.refused(answer.outside(lookup.sill_elevation, lookup.rating))
+  }
+}
+
+// Returns none for a level so far from the sill that no table could cover it.
+fn read_head(reading: Reading, sill_elevation: Length) -> Length? {
+  match (reading.head, reading.level) {
+    (some(head), none) => read_length("--head", head)
+    (none, some(level)) => read_length("--level", level).checked_sub(sill_elevation)
+    else => fail Failure.bad_input("give either --head or --level")
+  }
+}
+
+fn read_length(option: Str, text: Str) -> Length {
+  length.parse(text) else fail Failure.bad_input("{option}: {length.complaint(text)}")
 }
 
 fn read_text(path: Path) -> Text {

@@ -98,6 +98,66 @@ test "a build replaces an earlier one, but never anything else" with scenarios {
   })
 }
 
+fn look_up_example(reading: Str) -> CommandResult {
+  run_command("lookup rating/lookup.csv {reading}")
+}
+
+test "a lookup by head or by level gives the discharge and the cells around it" with scenarios {
+  with_tool(() => {
+    _ = run_command(build_example)
+    for water in ["--head '4.250 m'", "--level '216.650 m'"] {
+      expect look_up_example("{water} --opening '0.750 m'") == CommandResult {
+        stdout: """
+          38.769 m3/s at a head of 4.250 m and an opening of 0.750 m
+
+             Head  0.500 m  1.000 m
+          4.000 m   25.663   49.432
+          4.500 m   27.286   52.692
+
+          """,
+      }
+    }
+  })
+}
+
+test "a reading outside the table exits with 1, and gives no discharge" with scenarios {
+  with_tool(() => {
+    _ = run_command(build_example)
+    for reading in [
+      "--head '8.001 m' --opening '1.000 m'",
+      "--head '1.000 m' --opening '5.001 m'",
+      "--level '212.399 m' --opening '1.000 m'",
+      "--level '-9223372036854775.807 m' --opening '1.000 m'",
+    ] {
+      expect look_up_example(reading) == failure(1, """
+        the reading is outside the table, which covers
+          levels    212.400 m to 220.400 m
+          heads     0.000 m to 8.000 m
+          openings  0.000 m to 5.000 m
+        """)
+    }
+  })
+}
+
+test "a lookup with a bad reading or an edited file exits with 2" with scenarios {
+  with_tool(() => {
+    _ = run_command(build_example)
+    expect look_up_example("--head 4.25m --opening '1.000 m'")
+      == failure(2, `--head: write "4.25m" as "4.250 m"`)
+    for water in ["", "--head '4.250 m' --level '216.650 m'"] {
+      expect look_up_example("{water} --opening '1.000 m'")
+        == failure(2, "give either --head or --level")
+    }
+
+    written = read_file("rating/lookup.csv") else panic("the build wrote it")
+    write_file("rating/lookup.csv", written.replace("310.844", "301.844"))
+    expect look_up_example("--head '1.000 m' --opening '1.000 m'") == failure(
+      2,
+      "rating/lookup.csv: discharge falls as the head rises to 8.000 m, at an opening of 5.000 m",
+    )
+  })
+}
+
 test "whatever fails, the folder is the old build or the new one" with scenarios {
   with_tool(() => {
     _ = run_command(build_example)
@@ -109,6 +169,7 @@ test "whatever fails, the folder is the old build or the new one" with scenarios
 table Concurrent | arguments: Str {
   narrow         | "build gate.txt tests.csv --out rating"
   wide           | "build wide.txt tests.csv --out rating"
+  look_up        | "lookup rating/lookup.csv --head '4.250 m' --opening '0.750 m'"
 }
 
 test "two commands at once act as if one ran after the other" (

@@ -23,6 +23,9 @@ cp "$example/gate.txt" "$example/tests.csv" .
 
 expect_exit 0 "$PROGRAM" build gate.txt tests.csv --out rating
 expect_text rating/table.txt 'Example Dam'
+expect_exit 0 "$PROGRAM" lookup rating/lookup.csv --level '216.650 m' --opening '0.750 m'
+expect_text out '38.769 m3/s'
+expect_exit 1 "$PROGRAM" lookup rating/lookup.csv --head '9.000 m' --opening '0.750 m'
 
 # A second build replaces the first, and leaves nothing beside it.
 expect_exit 0 "$PROGRAM" build gate.txt tests.csv --out rating/

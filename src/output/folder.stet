@@ -5,10 +5,6 @@ import file_trees
 import io
 import system
 
-pub const lookup_name = "lookup.csv"
-const table_name = "table.txt"
-const report_name = "report.txt"
-
 pub data Documents { printed_table: Text, lookup: Text, report: Text }
 
 // The folder holds something that no build wrote, which replacing it would destroy.
@@ -18,9 +14,9 @@ pub data Occupied { name: Text }
 // table beside another's lookup.
 pub fn save(folder: Path, documents: Documents) {
   files: [(Str, Str)] = [
-    (table_name, documents.printed_table),
-    (lookup_name, documents.lookup),
-    (report_name, documents.report),
+    ("table.txt", documents.printed_table),
+    ("lookup.csv", documents.lookup),
+    ("report.txt", documents.report),
   ]
 
   entries = io.list(folder) catch io.Error { reason: :missing, .. } { [] }
