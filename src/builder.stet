@@ -4,11 +4,12 @@ import ./fitting/measurement { Measurement }
 import ./hydraulics/checks { Findings }
 import ./hydraulics/flow { Model }
 import ./input/gate_file { Plan }
+import ./lookup/accuracy { Deviation }
 import ./lookup/rating { Rating }
 import ./units/discharge { Discharge }
 import ./units/length { Length }
 
-pub data Built { fit: Fit, findings: Findings, rating: Rating }
+pub data Built { fit: Fit, findings: Findings, rating: Rating, deviation: Deviation }
 
 // The discharge here is more litres per second than can be held.
 pub data TooLarge { head: Length, opening: Length }
@@ -26,7 +27,10 @@ pub fn build(plan: Plan, measurements: [Measurement]) -> Built {
     plan.openings.marks.map(opening => cell(fitted.model, head, opening))
   })
 
-  Built { fit: fitted, findings, rating: Rating(plan.heads, plan.openings, rows) }
+  checked = Rating(plan.heads, plan.openings, rows)
+  deviation =
+    accuracy.worst_midpoint(checked, (head, opening) => fitted.model.discharge(head, opening))
+  Built { fit: fitted, findings, rating: checked, deviation }
 }
 
 fn cell(model: Model, head: Length, opening: Length) -> Discharge {

@@ -82,7 +82,7 @@ fn build(gate: cli.File, tests: cli.File, out: cli.File) {
   save(out, [gate, tests], Documents {
     printed_table: printed_table.text(plan.name, built.fit.model, built.rating),
     lookup: lookup_csv.text(plan.gate.sill_elevation, built.rating),
-    report: report.text(plan.name, plan.outlier_limit, built.fit, built.findings),
+    report: report.text(plan.name, plan.outlier_limit, built.fit, built.findings, built.deviation),
   })
 
   used = built.fit.outcomes.count(outcome => outcome.verdict is :used(_))

@@ -200,5 +200,6 @@ test "damaged input is built or refused, and never crashes" (
   plan = gate_file.parse(gate) catch _ { return }
   measurements = test_file.parse(tests) catch _ { return }
   built = build_or_refuse(plan, measurements) catch _ { return }
-  expect not report.text(plan.name, plan.outlier_limit, built.fit, built.findings).contains("NaN")
+  expect not report.text(plan.name, plan.outlier_limit, built.fit, built.findings, built.deviation)
+    .contains("NaN")
 }

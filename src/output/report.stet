@@ -7,6 +7,7 @@ import /src/fitting/measurement { Measurement }
 import /src/hydraulics/checks { Findings }
 import /src/hydraulics/flow { Model }
 import /src/hydraulics/regime { Regime }
+import /src/lookup/accuracy { Deviation }
 import /src/units/length
 import ./printed_table
 
@@ -19,12 +20,19 @@ pub table explain(reason: Reason) -> Str {
   :outlier       => "its coefficient is beyond the outlier limit"
 }
 
-pub fn text(name: Text?, limit: OutlierLimit, fitted: Fit, findings: Findings) -> Text {
+pub fn text(
+  name: Text?,
+  limit: OutlierLimit,
+  fitted: Fit,
+  findings: Findings,
+  deviation: Deviation,
+) -> Text {
   [
     printed_table.title("Rating report", name),
     settings_section(fitted.model, limit),
     coefficients_section(fitted),
     checks_section(findings),
+    lookup_section(deviation),
     residuals_section(fitted),
     set_aside_section(fitted.outcomes),
   ].join("\n")
@@ -74,6 +82,17 @@ fn checks_section(findings: Findings) -> Text {
     Grid points whose slopes were checked: {findings.slope_count}
     Regime boundaries checked from both sides: {findings.boundary_count}
     Widest gap at a boundary: {findings.widest_gap.to_fixed(6)} m3/s (tolerance {checks.tolerance} m3/s)
+
+    """
+}
+
+fn lookup_section(deviation: Deviation) -> Text {
+  place =
+    "a head of {length.text(deviation.head)} and an opening of {length.text(deviation.opening)}"
+  """
+    LOOKUP
+    Midway between grid points, the lookup is furthest from the fitted formulas at
+    {place}, by {signed(deviation.difference, 3)} m3/s. A finer grid lessens this.
 
     """
 }

@@ -8,7 +8,8 @@ fn point(id: Str, head: Length, opening: Length, discharge: F64) -> Measurement 
 
 fn report_on(points: [Measurement]) -> Text {
   findings = Findings { slope_count: 6, boundary_count: 2 }
-  text("Gate 2", 10, fit.fit(sample_gate, default_band, 10, points), findings)
+  deviation = Deviation { head: 0.25, opening: 0.75, difference: 0.963 }
+  text("Gate 2", 10, fit.fit(sample_gate, default_band, 10, points), findings, deviation)
 }
 
 // A and B are at one point, so they're rated at their geometric mean, which is 52.5.
@@ -41,6 +42,10 @@ test "the report has each test's residual, and the reason for each one that's se
     Grid points whose slopes were checked: 6
     Regime boundaries checked from both sides: 2
     Widest gap at a boundary: 0.000000 m3/s (tolerance 0.001 m3/s)
+
+    LOOKUP
+    Midway between grid points, the lookup is furthest from the fitted formulas at
+    a head of 0.250 m and an opening of 0.750 m, by +0.963 m3/s. A finer grid lessens this.
 
     RESIDUALS
     At full size, in m3/s. A residual is the measured discharge less the rated one.

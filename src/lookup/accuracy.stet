@@ -1,0 +1,39 @@
+// Estimates how much a table's grid loses to interpolation, so an engineer can tell if it's too
+// coarse.
+pub module
+
+import /src/units/length { Length, millimetres }
+import ./axis { Axis }
+import ./interpolation
+import ./rating { Rating }
+
+// The lookup's discharge less the exact one at a reading, in m3/s.
+pub data Deviation { head: Length, opening: Length, difference: F64 }
+
+// Tries the middle of each cell of the grid, and returns the first with the largest difference.
+pub fn worst_midpoint(rating: Rating, exact: fn(Length, Length) -> F64) -> Deviation {
+  openings = midpoints(rating.openings)
+  var worst: Deviation? = none
+  for head in midpoints(rating.heads) {
+    for opening in openings {
+      found = interpolation.look_up(rating, head, opening) else panic("a midpoint is in the table")
+      difference = F64(found.discharge) - exact(head, opening)
+      if worst is some(known) and difference.abs() <= known.difference.abs() { continue }
+      worst = Deviation { head, opening, difference }
+    }
+  }
+
+  worst else panic("a table has at least one cell")
+}
+
+fn midpoints(axis: Axis) -> List<Length> {
+  List.filled_by(axis.marks.size - 1, at => {
+    axis.marks[at] + millimetres((axis.marks[at + 1] - axis.marks[at]).units / 2)
+  })
+}
+
+test "the widest cell of a curve deviates most" {
+  squares = Rating(Axis([0, 1, 5, 6]), Axis([1, 2]), [[0, 0], [1, 1], [25, 25], [36, 36]])
+  expect worst_midpoint(squares, (head, _) => F64(head) * F64(head))
+    == Deviation { head: 3, opening: 1.5, difference: 4.0 }
+}
