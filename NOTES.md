@@ -23,3 +23,22 @@
    the table gets no discharge at all.
 6. Every test is in the report: either used, with its residual, or set aside, with the reason.
 7. The table, the lookup and the report in a folder always come from the same build.
+
+## Other rules
+- A build replaces its `--out` folder whole. It refuses one that is a link, or that holds an input or
+  anything but a build's three files. The folder above it must exist.
+- A refused build writes nothing. If the fit failed, the message lists what became of each test.
+- The heads and the openings each need at least two values, which rise and aren't negative. A range's
+  step has to land on its end.
+- The grid has no limit but memory, and a build takes about 65 bytes for each cell.
+- The trunnion is above the sill by less than the radius. No opening of the grid may be more than the
+  two added together, and a test with such an opening is set aside.
+- The band starts at 1.00 or more. A point exactly on its edge is free-weir or orifice flow.
+- More than half of a regime's usable tests must be within the outlier limit. One test is enough.
+- Field and model tests have the same weight. A model's scale is a whole number.
+- A test that's set aside still has its residual, unless its opening is impossible.
+- A test row that can't be read, or that repeats an id, stops the build. Other columns are ignored.
+- In the gate file, a line that starts with # is a comment. An unknown or repeated setting is a mistake.
+- The table's discharges are rounded to the nearest 0.001 m3/s. A lookup rounds after each of its two
+  interpolations.
+- The table may go beyond the heads that were tested. The report gives their range for each regime.
