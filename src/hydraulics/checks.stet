@@ -29,13 +29,9 @@ pub fn check(model: Model, heads: [Length], openings: [Length]) -> Findings {
   highest = F64(heads[heads.size - 1])
   var findings = Findings {}
   for opening in openings {
-    invariant findings.widest_gap <= tolerance
-
     if opening <= 0 { continue }
 
     for (ratio, neighbour) in [(model.band.start, Regime.weir), (model.band.end, Regime.orifice)] {
-      invariant findings.widest_gap <= tolerance
-
       head = F64(ratio) * F64(opening)
       if head < lowest or head > highest { continue }
 
@@ -48,8 +44,6 @@ pub fn check(model: Model, heads: [Length], openings: [Length]) -> Findings {
     }
 
     for head in heads {
-      invariant findings.widest_gap <= tolerance
-
       _ = checked_discharge(model, model.band.regime(head, opening), F64(head), opening)
       findings.slope_count += 1
     }

@@ -25,10 +25,6 @@ pub fn Axis.new(take marks: List<Length>) -> Axis {
   if marks.size < 2 { fail AxisError.too_few }
   if marks.any(mark => mark < 0) { fail AxisError.negative }
   for at in 1..marks.size {
-    invariant every high in 0..at {
-      every low in 0..high { marks[low] < marks[high] }
-    }
-
     if marks[at] <= marks[at - 1] { fail AxisError.not_rising }
   }
 

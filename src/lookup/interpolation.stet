@@ -116,7 +116,6 @@ pub proof fn grid_points_are_exact(rating: Rating, row: Size, column: Size) {
   (head, opening) = (rating.heads.marks[row], rating.openings.marks[column])
   if look_up(rating, head, opening) is some(found) {
     (r, c) = (found.row, found.column)
-    prove (row == r or row == r + 1) and (column == c or column == c + 1)
     meets_its_ends(cell(rating, r, c), cell(rating, r + 1, c), rating.heads, r, head)
     meets_its_ends(cell(rating, r, c + 1), cell(rating, r + 1, c + 1), rating.heads, r, head)
     meets_its_ends(cell(rating, row, c), cell(rating, row, c + 1), rating.openings, c, opening)

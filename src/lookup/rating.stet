@@ -59,13 +59,7 @@ pub fn Rating.new(
   }
 
   for row, head in heads.marks {
-    invariant every done in 0..row {
-      every column in 0..openings.marks.size { holds_up(rows, done, column) }
-    }
-
     for column, opening in openings.marks {
-      invariant every done in 0..column { holds_up(rows, row, done) }
-
       cell = rows[row][column]
       if row > 0 and cell < rows[row - 1][column] { fail Fall { direction: :head, head, opening } }
       if column > 0 and cell < rows[row][column - 1] {

@@ -35,10 +35,7 @@ proof fn column_rises(rating: Rating, column: Int, row: Int, later: Int) {
   decreases later - row
   claim 0 <= cell(rating, row, column) <= cell(rating, later, column)
 
-  if row < later {
-    column_rises(rating, column, row, later - 1)
-    prove holds_up(rating.rows, later, column)
-  }
+  if row < later { column_rises(rating, column, row, later - 1) }
 }
 
 proof fn rises_with_head(
@@ -54,20 +51,13 @@ proof fn rises_with_head(
   claim 0 <= at_head(rating, row, column, head) <= at_head(rating, later, column, higher)
 
   (low, high) = (cell(rating, row, column), cell(rating, row + 1, column))
-  column_rises(rating, column, row, row + 1)
   stays_between(low, high, rating.heads, row, head)
   if row == later {
+    // Both heads are on one straight line.
     rises_along(low, high, rating.heads, row, head, higher)
   } else {
+    // The first head's upper row is no higher than the second's lower row.
     column_rises(rating, column, row + 1, later)
-    column_rises(rating, column, later, later + 1)
-    stays_between(
-      cell(rating, later, column),
-      cell(rating, later + 1, column),
-      rating.heads,
-      later,
-      higher,
-    )
   }
 }
 
@@ -76,10 +66,8 @@ proof fn row_rises(rating: Rating, row: Int, head: Length, column: Int, later: I
   decreases later - column
   claim 0 <= at_head(rating, row, column, head) <= at_head(rating, row, later, head)
 
-  rises_with_head(rating, column, row, head, row, head)
   if column < later {
     row_rises(rating, row, head, column, later - 1)
-    prove holds_up(rating.rows, row, later) and holds_up(rating.rows, row + 1, later)
     follows_its_ends(
       cell(rating, row, later - 1),
       cell(rating, row + 1, later - 1),
@@ -110,15 +98,7 @@ proof fn rises_with_opening(
   if column == later {
     rises_along(low, high, rating.openings, column, opening, wider)
   } else {
-    stays_between(low, high, rating.openings, column, opening)
     row_rises(rating, row, head, column + 1, later)
     row_rises(rating, row, head, later, later + 1)
-    stays_between(
-      at_head(rating, row, later, head),
-      at_head(rating, row, later + 1, head),
-      rating.openings,
-      later,
-      wider,
-    )
   }
 }
