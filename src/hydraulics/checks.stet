@@ -4,7 +4,7 @@ pub module
 import extra/dual { Dual }
 import /src/units/length { Length }
 import ./flow { Model }
-import ./regime { Regime }
+import ./regime { Ratio, Regime }
 
 // How far apart the two sides of a boundary may be, in m3/s. It's the table's last digit.
 pub const tolerance = 0.001
@@ -25,16 +25,14 @@ pub fn check(model: Model, heads: [Length], openings: [Length]) -> Findings {
   require heads.size > 0
   claim if succeeds { result.widest_gap <= tolerance }
 
-  lowest = F64(heads[0])
-  highest = F64(heads[heads.size - 1])
   var findings = Findings {}
   for opening in openings {
     if opening <= 0 { continue }
 
     for (ratio, neighbour) in [(model.band.start, Regime.weir), (model.band.end, Regime.orifice)] {
-      head = F64(ratio) * F64(opening)
-      if head < lowest or head > highest { continue }
+      if not lies_among(heads, ratio, opening) { continue }
 
+      head = F64(ratio) * F64(opening)
       outside = checked_discharge(model, neighbour, head, opening)
       inside = checked_discharge(model, :transition, head, opening)
       gap = (outside - inside).abs()
@@ -50,6 +48,13 @@ pub fn check(model: Model, heads: [Length], openings: [Length]) -> Findings {
   }
 
   findings
+}
+
+// Says whether the head at this ratio to the opening is within the sorted heads. It compares whole
+// numbers, since in floats 1.20 times 3.000 m falls just short of 3.600 m.
+fn lies_among(heads: [Length], ratio: Ratio, opening: Length) -> Bool {
+  hundredths = i128(ratio.units) * opening.units
+  i128(heads[0].units) * 100 <= hundredths <= i128(heads[heads.size - 1].units) * 100
 }
 
 // Returns a regime's discharge, and fails if either of its slopes is negative or isn't a number.

@@ -17,6 +17,17 @@ test "a band that the table never reaches isn't held against it" {
   expect check(sample_model(orifice: 0.6), [2, 9], [1]).boundary_count == 0
 }
 
+test "a boundary on the table's first or last head is compared" {
+  expect check(sample_model(), [3.6, 5.4], [3]).boundary_count == 2
+  expect check(sample_model(), [0.24, 0.36], [0.2]).boundary_count == 2
+  expect check(sample_model(), [3.601, 5.399], [3]).boundary_count == 0
+}
+
+test "a fall is found though the band's edges are the table's only heads" {
+  // In floats, both of this opening's edges come out just beyond these heads.
+  expect check(sample_model(weir: 0.4), [0.936, 1.404], [0.78]) fails Flaw { .. }
+}
+
 test "a gap that's over the tolerance is refused" {
   // Floats this large are further apart than the tolerance, so rounding alone opens a gap.
   openings = List.filled_by(50, i => millimetres(100 + i * 37))
