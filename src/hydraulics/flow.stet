@@ -2,7 +2,7 @@
 // so that the same code gives a discharge from floats and its slopes from duals.
 pub module
 
-import extra/dual { Elementary }
+import extra/dual { Dual, Elementary }
 import /src/units/length { Length }
 import ./gate { Gate }
 import ./regime { Band, Regime }
@@ -24,6 +24,12 @@ pub fn Model.formula<T: Elementary>(self, regime: Regime, head: T, opening: T) -
     :transition => @blend(head, opening)
     :orifice => @orifice(head, opening)
   }
+}
+
+// The slopes of one regime's formula, in head and then in opening.
+pub fn Model.slopes(self, regime: Regime, head: F64, opening: F64) -> [F64; 2] {
+  [dual_head, dual_opening] = Dual.variables([head, opening])
+  @formula(regime, dual_head, dual_opening).d
 }
 
 fn Model.weir<T: Elementary>(self, head: T) -> T {

@@ -21,3 +21,26 @@ test "a millimetre more of head or of opening never gives less" (head: Step, ope
   expect model.discharge(millimetres(head + 1), millimetres(opening)) >= here
   expect model.discharge(millimetres(head), millimetres(opening + 1)) >= here
 }
+
+type Inside = Int where 1 <= it < 16_000
+
+// The claims on the checks take `slopes` on trust, so this compares it with plain differences.
+test "the slopes are those of the formula that gives the discharge" (
+  head_mm: Inside,
+  opening_mm: Inside,
+) {
+  model = sample_model()
+  regime = model.band.regime(millimetres(head_mm), millimetres(opening_mm))
+  (head, opening) = (F64(head_mm) / 1000.0, F64(opening_mm) / 1000.0)
+  here = model.discharge(millimetres(head_mm), millimetres(opening_mm))
+
+  // The contraction has a kink where the lip is level with the trunnion. There the slope is the
+  // one toward a wider opening, so the differences are taken that way.
+  step = 1e-8
+  by_head = (model.formula(regime, head + step, opening) - here) / step
+  by_opening = (model.formula(regime, head, opening + step) - here) / step
+
+  [head_slope, opening_slope] = model.slopes(regime, head, opening)
+  expect (head_slope - by_head).abs() <= 1e-3
+  expect (opening_slope - by_opening).abs() <= 1e-3
+}
