@@ -85,8 +85,9 @@ fn agreed_median(regime: Regime, outcomes: [Outcome], limit: OutlierLimit) -> F6
   median
 }
 
+// A test exactly on the limit agrees. The last factor keeps rounding from pushing it over.
 fn agrees(coefficient: F64, median: F64, limit: OutlierLimit) -> Bool {
-  (coefficient - median).abs() * 100.0 <= F64(limit) * median
+  (coefficient - median).abs() * 100.0 <= F64(limit) * median * (1.0 + 1e-12)
 }
 
 pub fn used_coefficients(regime: Regime, outcomes: [Outcome]) -> List<F64> {

@@ -65,6 +65,15 @@ test "a test just inside the outlier limit is used" {
   expect found.outcomes[0].verdict is :used(_)
 }
 
+test "a test exactly on the outlier limit is used, and one just beyond it isn't" {
+  (discharge, is_used) =
+    each((45.0, true), (55.0, true), (44.999999999, false), (55.000000001, false))
+  head = millimetres(each(1990..2010))
+  usual = reading(head, 3, 50.0)
+  found = fitted([reading(head, 3, discharge), usual, usual, point(5, 1)])
+  expect (found.outcomes[0].verdict is :used(_)) == is_used
+}
+
 test "each regime needs a usable test" {
   expect fitted([]) fails NoFit { regime: :weir, shortfall: :no_tests, .. }
   expect fitted([point(1, 2), point(1.5, 1)]) fails NoFit {
