@@ -36,6 +36,8 @@
 - The band starts at 1.00 or more. A point exactly on its edge is free-weir or orifice flow.
 - More than half of a regime's usable tests must be within the outlier limit. One test is enough.
   A test exactly on the limit is within it.
+- An outlier counts toward its regime's median, though not toward the coefficient. So deleting one
+  from the file can change which other tests are outliers.
 - Field and model tests have the same weight. A model's scale is a whole number.
 - A test that's set aside still has its residual, unless its opening is impossible.
 - A test row that can't be read, or that repeats an id, stops the build. Other columns are ignored.

@@ -1,6 +1,8 @@
 // Fits the two discharge coefficients to the tests, and decides which tests to set aside.
 pub module
 
+part rules, proofs/fit
+
 import /src/hydraulics/flow { Model }
 import /src/hydraulics/gate { Gate }
 import /src/hydraulics/regime { Band, Regime }
@@ -25,9 +27,24 @@ pub data NoFit { regime: Regime, shortfall: Shortfall, outcomes: List<Outcome> }
 
 pub fn fit(gate: Gate, band: Band, limit: OutlierLimit, measurements: [Measurement]) -> Fit {
   // No test is dropped, repeated or changed.
+  claim if succeeds { lists(result.outcomes, measurements) }
+  claim if fails NoFit(failure) { lists(failure.outcomes, measurements) }
+
+  // There's a fit exactly when most of each regime's usable tests agree.
+  claim succeeds
+    == (has_majority(gate, band, limit, :weir, measurements)
+      and has_majority(gate, band, limit, :orifice, measurements))
+  claim if succeeds { result.model.gate == gate and result.model.band == band }
+
+  // Each reason is true of its test, and a test with no such reason is used.
   claim if succeeds {
-    result.outcomes.size == measurements.size
-      and every i, outcome in result.outcomes { identical(outcome.measurement, measurements[i]) }
+    every outcome in result.outcomes { is_fair(gate, band, limit, measurements, outcome) }
+  }
+
+  // A test that's set aside has no part in either mean.
+  claim if succeeds {
+    identical(result.model.weir_coefficient, mean_of_used(:weir, result.outcomes))
+      and identical(result.model.orifice_coefficient, mean_of_used(:orifice, result.outcomes))
   }
 
   // With both coefficients at 1, a test's own coefficient is its discharge over the model's.
@@ -38,6 +55,8 @@ pub fn fit(gate: Gate, band: Band, limit: OutlierLimit, measurements: [Measureme
     verdict: screen(ideal, measurement),
   })
 
+  proof screening_keeps_the_usable(gate, band, :weir, measurements, screened)
+  proof screening_keeps_the_usable(gate, band, :orifice, measurements, screened)
   weir_median = agreed_median(:weir, screened, limit)
   orifice_median = agreed_median(:orifice, screened, limit)
   outcomes = screened.map(outcome => {
@@ -74,6 +93,11 @@ fn screen(ideal: Model, measurement: Measurement) -> Verdict {
 // Returns the median coefficient of a regime's tests, which a few wild ones can't drag as they
 // would a mean. Most of the tests have to agree with it, or there's no telling which are wrong.
 fn agreed_median(regime: Regime, outcomes: [Outcome], limit: OutlierLimit) -> F64 {
+  claim succeeds == most_agree(limit, coefficients_in(regime, outcomes))
+  claim if succeeds {
+    identical(result, median_of(coefficients_in(regime, outcomes)))
+  }
+
   sorted = used_coefficients(regime, outcomes).sorted()
   if sorted.is_empty() { fail NoFit { regime, shortfall: :no_tests, outcomes } }
 
@@ -91,6 +115,8 @@ fn agrees(coefficient: F64, median: F64, limit: OutlierLimit) -> Bool {
 }
 
 pub fn used_coefficients(regime: Regime, outcomes: [Outcome]) -> List<F64> {
+  claim identical(result, coefficients_in(regime, outcomes))
+
   outcomes.filter_map(outcome => {
     if outcome.regime == regime and outcome.verdict is :used(own) { some(own) } else { none }
   })
@@ -100,6 +126,7 @@ pub fn used_coefficients(regime: Regime, outcomes: [Outcome]) -> List<F64> {
 // as a large one.
 fn geometric_mean(values: [F64]) -> F64 {
   require values.size > 0
+  claim identical(result, mean_of(values))
 
   (values.sum(value => value.ln()) / F64(values.size)).exp()
 }

@@ -1,6 +1,7 @@
 import /src/hydraulics/regime { default_band }
 import /src/hydraulics/samples { is_near, sample_gate, sample_model }
 import /src/units/length { Length, millimetres }
+import ./draws { Draw }
 
 // A test whose discharge is `factor` times the sample model's.
 fn point(head: Length, opening: Length, factor: F64 = 1.0) -> Measurement {
@@ -97,4 +98,39 @@ test "tests that split evenly give no fit" {
     point(6, 1),
     point(7, 1, 2.0),
   ]) fails NoFit { regime: :orifice, shortfall: :no_agreement, .. }
+}
+
+test "a coefficient is the best fit to the used tests, whatever else was given" (drawn: [Draw]) {
+  found = fitted(draws.measurements(drawn)) catch _ { return }
+  for regime in [Regime.weir, :orifice] {
+    // At the least-squares fit, the logarithms of measured over rated add up to nothing.
+    var total = 0.0
+    for outcome in found.outcomes {
+      if outcome.regime != regime or outcome.verdict is not :used(_) { continue }
+
+      given = outcome.measurement
+      ratio = given.discharge / found.model.discharge(given.head, given.opening)
+      expect 0.9 / 1.1 <= ratio <= 1.1 / 0.9
+      total += ratio.ln()
+    }
+
+    expect total.abs() <= 1e-9
+  }
+}
+
+test "a test whose readings are unusable changes no other verdict" (drawn: [Draw]) {
+  found = fitted(draws.measurements(drawn)) catch _ { return }
+  usable = found.outcomes.filter(outcome => outcome.verdict is :used(_) | :set_aside(:outlier))
+  expect fitted(usable.map(outcome => outcome.measurement))
+    == Fit { model: found.model, outcomes: usable }
+}
+
+test "the order of the tests changes no verdict" (drawn: [Draw]) {
+  points = draws.measurements(drawn)
+  found = fitted(points) catch _ {
+    expect fitted(points.reversed()) fails NoFit { .. }
+    return
+  }
+
+  expect fitted(points.reversed()).outcomes == found.outcomes.reversed()
 }
