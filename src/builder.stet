@@ -21,12 +21,43 @@ pub fn build(plan: Plan, measurements: [Measurement]) -> Built {
       and result.findings.widest_gap <= 0.001
   }
 
+  // The one model that the tests give is the one that's checked, and the one that fills the table.
+  claim if succeeds {
+    identical(result.fit, fit.fit(plan.gate, plan.band, plan.outlier_limit, measurements))
+  }
+
+  claim if succeeds {
+    is_sound(plan, result.fit.model)
+      and checks.describes(result.findings, result.fit.model, plan.heads.marks, plan.openings.marks)
+  }
+
+  claim if succeeds {
+    every row, head in plan.heads.marks {
+      every column, opening in plan.openings.marks {
+        discharge.nearest(result.fit.model.discharge(head, opening))
+          == result.rating.rows[row][column]
+      }
+    }
+  }
+
+  // Nothing else refuses a build.
+  claim if fit.fit(plan.gate, plan.band, plan.outlier_limit, measurements) returns fitted {
+    if is_sound(plan, fitted.model) and can_be_tabled(plan, fitted.model) { succeeds }
+  }
+
   fitted = fit.fit(plan.gate, plan.band, plan.outlier_limit, measurements)
   findings = checks.check(fitted.model, plan.heads.marks, plan.openings.marks)
   rows = plan.heads.marks.map(head => {
     plan.openings.marks.map(opening => cell(fitted.model, head, opening))
   })
 
+  prove every row, head in plan.heads.marks {
+    every column, opening in plan.openings.marks {
+      rows[row][column].units == litres(fitted.model, head, opening)
+    }
+  }
+
+  prove if can_be_tabled(plan, fitted.model) { rating.never_falls(rows, plan.openings.marks.size) }
   checked = Rating(plan.heads, plan.openings, rows)
   deviation =
     accuracy.worst_midpoint(checked, (head, opening) => fitted.model.discharge(head, opening))
@@ -35,4 +66,25 @@ pub fn build(plan: Plan, measurements: [Measurement]) -> Built {
 
 fn cell(model: Model, head: Length, opening: Length) -> Discharge {
   discharge.nearest(model.discharge(head, opening)) else fail TooLarge { head, opening }
+}
+
+spec fn is_sound(plan: Plan, model: Model) -> Bool {
+  every opening in plan.openings.marks { checks.is_sound_at(model, plan.heads.marks, opening) }
+}
+
+// Each rounded discharge can be held, and is no less than those before it.
+spec fn can_be_tabled(plan: Plan, model: Model) -> Bool {
+  (heads, openings) = (plan.heads.marks, plan.openings.marks)
+  every row, head in heads {
+    every column, opening in openings {
+      here = litres(model, head, opening)
+      here >= 0
+        and (row == 0 or litres(model, heads[row - 1], opening) <= here)
+        and (column == 0 or litres(model, head, openings[column - 1]) <= here)
+    }
+  }
+}
+
+spec fn litres(model: Model, head: Length, opening: Length) -> Int {
+  discharge.nearest(model.discharge(head, opening))?.units else -1
 }

@@ -23,3 +23,10 @@ expect nearest(1e30) is none
 expect parse("12.500")?.units == 12_500
 expect parse("12.5") is none
 expect parse("-1.000") is none
+
+// The build's claim takes `nearest` on trust.
+test "a discharge is rounded to the nearest litre per second" (litres: u32, thousandths: u16) {
+  fraction = Int(thousandths % 1000)
+  exact = F64(Int(litres) * 1000 + fraction) / 1e6
+  expect nearest(exact)?.units == Int(litres) + if fraction >= 500 { 1 } else { 0 }
+}
