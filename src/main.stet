@@ -126,6 +126,28 @@ fn save(out: cli.File, inputs: [cli.File], documents: Documents) {
 }
 
 fn look_up(file: cli.File, reading: Reading) {
+  // The answer is the table's own, at the head and the opening that were asked for.
+  claim before answer.found(shown, head, opening, found) {
+    any lookup_file.parse(_) returned lookup {
+      identical(shown, lookup.rating)
+        and asks_for(reading, lookup.sill_elevation, head, opening)
+        and interpolation.look_up(shown, head, opening) == found
+    }
+  }
+
+  // A reading that's inside the table is never said to be outside it.
+  claim before answer.outside(_, _) {
+    any lookup_file.parse(_) returned lookup {
+      every head: Length, opening: Length {
+        if asks_for(reading, lookup.sill_elevation, head, opening) {
+          interpolation.look_up(lookup.rating, head, opening) is none
+        }
+      }
+    }
+  }
+
+  claim if succeeds { answer.found called }
+
   opening = read_length("--opening", reading.opening)
   lookup = lookup_file.parse(read_text(file.path())) catch Mistake(e) {
     fail bad_file(file.text(), e)
@@ -141,11 +163,30 @@ fn look_up(file: cli.File, reading: Reading) {
 
 // Returns none for a level so far from the sill that no table could cover it.
 fn read_head(reading: Reading, sill_elevation: Length) -> Length? {
+  claim succeeds == (head_asked(reading, sill_elevation) is not none)
+  claim if succeeds {
+    every head: Length {
+      (result == head) == (head_asked(reading, sill_elevation) == head.units)
+    }
+  }
+
   match (reading.head, reading.level) {
     (some(head), none) => read_length("--head", head)
     (none, some(level)) => read_length("--level", level).checked_sub(sill_elevation)
     else => fail Failure.bad_input("give either --head or --level")
   }
+}
+
+spec fn asks_for(reading: Reading, sill_elevation: Length, head: Length, opening: Length) -> Bool {
+  head_asked(reading, sill_elevation) == head.units and length.parse(reading.opening) == opening
+}
+
+// The reservoir's height above the sill in millimetres, if it's given in just one way.
+spec fn head_asked(reading: Reading, sill_elevation: Length) -> Int? {
+  if reading.level is none { return length.parse(try reading.head)?.units }
+  if reading.head is not none { return none }
+  level = try length.parse(try reading.level)
+  level.units - sill_elevation.units
 }
 
 fn read_length(option: Str, text: Str) -> Length {

@@ -120,6 +120,39 @@ test "a lookup by head or by level gives the discharge and the cells around it" 
   })
 }
 
+// Spells a length without the program's help.
+fn metres(millimetres: Int) -> Text {
+  sign = if millimetres < 0 { "-" } else { "" }
+  "{sign}{millimetres.abs() / 1000}.{(millimetres.abs() % 1000).zero_pad(3)} m"
+}
+
+type HeadInTable = Int where 0 <= it <= 8000
+
+test "at any sill, a level gets the answer for its height above the sill" (
+  sill: i32,
+  drawn_head: HeadInTable,
+) with scenarios {
+  with_tool(() => {
+    write_file("gate.txt", text_of(example_gate).replace("212.400 m", metres(sill)))
+    expect run_command(build_example).exit_code == 0
+    for head in [drawn_head, 0, 8000] {
+      by_level = look_up_example("--level '{metres(sill + head)}' --opening '0.750 m'")
+      expect by_level.stdout.contains(" m3/s at a head of {metres(head)} and")
+      expect by_level == look_up_example("--head '{metres(head)}' --opening '0.750 m'")
+    }
+
+    for head in [-1, 8001] {
+      expect look_up_example("--level '{metres(sill + head)}' --opening '0.750 m'")
+        == failure(1, """
+          the reading is outside the table, which covers
+            levels    {metres(sill)} to {metres(Int(sill) + 8000)}
+            heads     0.000 m to 8.000 m
+            openings  0.000 m to 5.000 m
+          """)
+    }
+  })
+}
+
 test "a reading outside the table exits with 1, and gives no discharge" with scenarios {
   with_tool(() => {
     _ = run_command(build_example)
