@@ -1,3 +1,4 @@
+import /src/fitting/draws { Draw }
 import /src/hydraulics/regime { default_band }
 import /src/hydraulics/samples { sample_gate }
 import /src/units/length { Length }
@@ -66,3 +67,83 @@ test "the report has each test's residual, and the reason for each one that's se
 }
 
 expect report_on([point("A", 2, 3, 50.0), point("B", 5, 1, 56.0)]).ends_with("SET ASIDE\nNone.\n")
+
+// The lines of one section below its heading, each as its cells, which are two or more spaces
+// apart.
+fn section(report: Str, heading: Str) -> List<List<Text>> {
+  (_, some(rest)) = report.cut_text("\n\n{heading}\n") else panic("there's no {heading} section")
+  rest.cut_text("\n\n").0.lines().map(line => {
+    line.split_text("  ").filter(cell => not cell.is_blank()).map(cell => Text(cell.trim()))
+  })
+}
+
+// Says whether a cell is this value, rounded to the place of `unit`.
+fn shows(cell: Str, value: F64, unit: F64) -> Bool {
+  cell.trim_suffix("%").to_float() is some(printed)
+    and (printed - value).abs() <= unit / 2.0 + 1e-9 * value.abs()
+}
+
+test "every test has one row, with its readings and its residual" (drawn: [Draw]) {
+  points = draws.measurements(drawn)
+  fitted = fit.fit(sample_gate, default_band, 10, points) catch _ { return }
+  rows = section(report_on(points), "RESIDUALS")[2..]
+  expect rows.size == points.size
+
+  for at, given in points {
+    row = rows[at]
+    expect row[0] == given.id
+    expect row[1] == if given.source is :field { "field" } else { "model 1:25" }
+    expect row[3] == "{given.head} m" and row[4] == "{given.opening} m"
+    expect shows(row[5], given.discharge, 0.001)
+    expect row[9..] == if fitted.outcomes[at].verdict is :used(_) { [] } else { ["set aside"] }
+
+    if not (0 <= given.opening <= 16) {
+      expect row[2] == "-" and row[6..9] == ["-", "-", "-"]
+      continue
+    }
+
+    rated = fitted.model.discharge(given.head, given.opening)
+    expect row[2] == default_band.regime(given.head, given.opening).label
+    expect shows(row[6], rated, 0.001)
+    expect shows(row[7], given.discharge - rated, 0.001)
+    if rated > 0.0 {
+      expect shows(row[8], (given.discharge / rated - 1.0) * 100.0, 0.01)
+    } else {
+      expect row[8] == "-"
+    }
+  }
+}
+
+// Reads a reason as an engineer would, against the sample gate and the default band.
+fn is_true_of(words: Str, given: Measurement) -> Bool {
+  match words {
+    "the gate was shut" => given.opening == 0
+    "the opening is outside the gate's travel" => given.opening < 0 or given.opening > 16
+    "the reservoir wasn't above the sill" => given.head <= 0
+    "the measured discharge isn't above zero" => given.discharge <= 0.0
+    "it's in the transition band, where neither coefficient applies alone" =>
+      given.opening * 12 < given.head * 10 < given.opening * 18
+    else => false
+  }
+}
+
+test "every test that's set aside is listed once, with a reason that's true" (drawn: [Draw]) {
+  points = draws.measurements(drawn)
+  fitted = fit.fit(sample_gate, default_band, 10, points) catch _ { return }
+  set_aside = fitted.outcomes.filter(outcome => outcome.verdict is :set_aside(_))
+  rows = section(report_on(points), "SET ASIDE")
+  if set_aside.is_empty() {
+    expect rows == [["None."]]
+    return
+  }
+
+  expect rows.size == set_aside.size
+  for at, outcome in set_aside {
+    expect rows[at].size == 2 and rows[at][0] == outcome.measurement.id
+    if outcome.verdict is :set_aside(:outlier) {
+      expect rows[at][1] == "its coefficient is beyond the outlier limit"
+    } else {
+      expect is_true_of(rows[at][1], outcome.measurement)
+    }
+  }
+}
