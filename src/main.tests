@@ -2,6 +2,7 @@
 import server/scenarios {
   CommandResult, check_all_or_nothing, check_concurrent, read_file, run_command, write_file,
 }
+import ./reference { Dam, metres }
 
 const example_gate: [u8] = embed "../example/gate.txt"
 const example_tests: [u8] = embed "../example/tests.csv"
@@ -32,6 +33,58 @@ test "a build writes the table, the lookup and the report" with scenarios {
     expect read_file("rating/table.txt")?.starts_with("Rating table: Example Dam, gate 2\n") == true
     expect read_file("rating/lookup.csv")?.lines().size == 18
     expect read_file("rating/report.txt")?.contains("F8  its coefficient is beyond") == true
+  })
+}
+
+fn lines_of(path: Str) -> List<Text> {
+  contents = read_file(path) else panic("the build wrote it")
+  contents.lines().map(line => Text(line))
+}
+
+test "on drawn gates, a build gives what README's method does" (dam: Dam) with scenarios {
+  with_tool(() => {
+    write_file("gate.txt", dam.gate_file())
+    write_file("tests.csv", dam.test_file())
+    outcome = run_command(build_example)
+    if dam.would_fall() {
+      expect outcome.exit_code == 1 and outcome.stderr.contains(" fall")
+      expect read_file("rating/table.txt") is none
+      return
+    }
+
+    (heads, openings) = (dam.heads(), dam.openings())
+    grid = "{heads.size} heads by {openings.size} openings"
+    expect outcome
+      == CommandResult { stdout: "Wrote {grid} to rating. Tests: 4 used, 1 set aside.\n" }
+
+    lookup = lines_of("rating/lookup.csv")
+    printed = lines_of("rating/table.txt")[3..]
+    expect lookup.size == heads.size + 1 and printed.size == heads.size + 1
+    expect lookup[0] == "head,level," + openings.map(mark => "m3/s at {metres(mark)}").join(",")
+    expect printed[0].words().list().join(" ")
+      == "Level Head " + openings.map(mark => metres(mark)).join(" ")
+
+    for row, head in heads {
+      cells = lookup[row + 1].split(',').list()
+      expect cells.size == openings.size + 2
+      expect cells[0] == metres(head) and cells[1] == metres(dam.sill + head)
+
+      var expected_line = "{cells[1]} {cells[0]}"
+      for column, opening in openings {
+        cell = cells[column + 2]
+        expect cell.to_float() is some(rated)
+          and (rated - dam.discharge(head, opening)).abs() <= 0.0005 + 1e-7
+        expected_line.add(" {cell} {dam.marker(head, opening)}")
+      }
+
+      expect printed[row + 1].words().list().join(" ") == expected_line
+    }
+
+    report = lines_of("rating/report.txt").map(line => line.words().list().join(" "))
+    expect report.any(line => line.starts_with("free weir 0.{dam.weir}00 2 "))
+    expect report.any(line => line.starts_with("orifice 0.{dam.orifice}00 2 "))
+    expect report.any(line => line.starts_with("Outlier limit {dam.limit}% "))
+    expect report.has("Regime boundaries checked from both sides: {dam.boundary_count()}")
   })
 }
 
@@ -118,12 +171,6 @@ test "a lookup by head or by level gives the discharge and the cells around it" 
       }
     }
   })
-}
-
-// Spells a length without the program's help.
-fn metres(millimetres: Int) -> Text {
-  sign = if millimetres < 0 { "-" } else { "" }
-  "{sign}{millimetres.abs() / 1000}.{(millimetres.abs() % 1000).zero_pad(3)} m"
 }
 
 type HeadInTable = Int where 0 <= it <= 8000
