@@ -20,6 +20,10 @@ import ./output/refusals
 import ./output/report
 import ./units/length { Length }
 
+// Nothing is written but a build's folder, and only once the build has passed its checks.
+claim never uses files except [files.read, folder.save]
+claim before folder.save(_, _) { builder.build returned _ }
+
 // Builds discharge tables for radial spillway gates.
 data Options { command: Command }
 
@@ -73,6 +77,18 @@ fn run(command: Command) {
 }
 
 fn build(gate: cli.File, tests: cli.File, out: cli.File) {
+  // The three files are made from one build, and are saved together.
+  claim folder.save.calls.size <= 1
+  claim if succeeds { folder.save returned _ }
+  claim before folder.save(_, documents) {
+    any builder.build(asked, _) returned made {
+      documents.printed_table == printed_table.text(asked.name, made.fit.model, made.rating)
+        and documents.lookup == lookup_csv.text(asked.gate.sill_elevation, made.rating)
+        and documents.report
+          == report.text(asked.name, asked.outlier_limit, made.fit, made.findings, made.deviation)
+    }
+  }
+
   plan = gate_file.parse(read_text(gate.path())) catch Mistake(e) { fail bad_file(gate.text(), e) }
   measurements = test_file.parse(read_text(tests.path())) catch Mistake(e) {
     fail bad_file(tests.text(), e)
