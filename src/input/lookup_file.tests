@@ -33,3 +33,11 @@ test "a lookup that's cut short anywhere is refused" {
   expect parse(sample).sill_elevation == 100
   expect mistake_in(sample[..each(0..sample.size)]) != "accepted"
 }
+
+// A cut at the end of a later row can't be told from a shorter table.
+test "a longer lookup that's cut short is refused, or has only rows that were written" {
+  whole = sample + "\n3.000 m,103.000 m,0.000,30.000\n4.000 m,104.000 m,0.000,400.000\n"
+  found = parse(whole[..each(0..whole.size)]) catch _ { return }
+  expect found.sill_elevation == 100
+  expect found.rating.rows == parse(whole).rating.rows[..found.rating.rows.size]
+}
