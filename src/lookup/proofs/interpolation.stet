@@ -51,6 +51,8 @@ proof fn rises_with_head(
   claim 0 <= at_head(rating, row, column, head) <= at_head(rating, later, column, higher)
 
   (low, high) = (cell(rating, row, column), cell(rating, row + 1, column))
+
+  // The first head's discharge is between the cells of its two rows.
   stays_between(low, high, rating.heads, row, head)
   if row == later {
     // Both heads are on one straight line.
