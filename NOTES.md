@@ -44,4 +44,5 @@
 - In the gate file, a line that starts with # is a comment. An unknown or repeated setting is a mistake.
 - The table's discharges are rounded to the nearest 0.001 m3/s. A lookup rounds after each of its two
   interpolations.
+- A lookup.csv that's cut off at the end of a row is read as a table with fewer heads, if two are left.
 - The table may go beyond the heads that were tested. The report gives their range for each regime.
