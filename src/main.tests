@@ -151,6 +151,14 @@ test "a build replaces an earlier one, but never anything else" with scenarios {
   })
 }
 
+test "someone's own report.txt isn't taken for an earlier build" with scenarios {
+  with_tool(() => {
+    write_file("rating/report.txt", "Inspection of gate 2\n")
+    expect run_command(build_example).exit_code == 3
+    expect read_file("rating/report.txt") == "Inspection of gate 2\n"
+  })
+}
+
 fn look_up_example(reading: Str) -> CommandResult {
   run_command("lookup rating/lookup.csv {reading}")
 }
