@@ -159,6 +159,44 @@ test "someone's own report.txt isn't taken for an earlier build" with scenarios 
   })
 }
 
+// What a folder may hold under one of its names. `titled` is a person's own document whose title is
+// the one that a build would use, and `misplaced` is a build's file under another name.
+type Held = nothing | built | own(Text) | titled(Text) | misplaced
+
+test "a build replaces a folder exactly when builds wrote all that's in it" (
+  held: [Held; 3],
+  has_notes: Bool,
+) with scenarios {
+  with_tool(() => {
+    _ = run_command("build wide.txt tests.csv --out earlier")
+    names = ["table.txt", "lookup.csv", "report.txt"]
+    titles = ["Rating table\n", "head,level,discharge\n", "Rating report: Example Dam, gate 2\n"]
+    earlier = names.map(name => read_file("earlier/{name}") else panic("the build wrote it"))
+
+    if has_notes { write_file("rating/notes.txt", "mine") }
+    for at, name in names {
+      match held[at] {
+        :nothing => {}
+        :built => write_file("rating/{name}", earlier[at])
+        :own(words) => write_file("rating/{name}", words)
+        :titled(words) => write_file("rating/{name}", titles[at] + words)
+        :misplaced => write_file("rating/{name}", earlier[(at + 1) % 3])
+      }
+    }
+
+    before = names.map(name => read_file("rating/{name}"))
+    outcome = run_command(build_example)
+    after = names.map(name => read_file("rating/{name}"))
+    if not has_notes and held.all(file => file is :nothing | :built) {
+      expect outcome.exit_code == 0
+      for at, file in after { expect file is some(contents) and contents != earlier[at] }
+    } else {
+      expect outcome.exit_code == 3 and after == before
+      if has_notes { expect read_file("rating/notes.txt") == "mine" }
+    }
+  })
+}
+
 fn look_up_example(reading: Str) -> CommandResult {
   run_command("lookup rating/lookup.csv {reading}")
 }
