@@ -10,11 +10,12 @@ const build_example = "build gate.txt tests.csv --out rating"
 
 fn text_of(bytes: [u8]) -> Text { bytes.utf8() else panic("the examples are text") }
 
-// Runs a test's commands on a machine that has the example, and a wider gate.
+// Runs a test's commands on a machine that has the example, and another gate. That one needs
+// more than another width to get another table, since the fit absorbs a width.
 fn with_tool(scene: fn()) {
   scenarios.run(main, autostart: false, () => {
     write_file("gate.txt", example_gate)
-    write_file("wide.txt", text_of(example_gate).replace("9.000 m", "12.000 m"))
+    write_file("other.txt", text_of(example_gate).replace("6.000 m", "5.000 m"))
     write_file("tests.csv", example_tests)
     scene()
   })
@@ -136,9 +137,10 @@ test "a refused build exits with 1, says why, and leaves the earlier one alone" 
 test "a build replaces an earlier one, but never anything else" with scenarios {
   with_tool(() => {
     _ = run_command(build_example)
-    earlier = read_file("rating/report.txt")
-    expect run_command("build wide.txt tests.csv --out rating").exit_code == 0
-    expect read_file("rating/report.txt") != earlier
+    path = each("rating/table.txt", "rating/lookup.csv", "rating/report.txt")
+    earlier = read_file(path)
+    expect run_command("build other.txt tests.csv --out rating").exit_code == 0
+    expect read_file(path) != earlier
 
     write_file("rating/report.txt", example_gate)
     expect run_command("build rating/report.txt tests.csv --out rating")
@@ -168,7 +170,7 @@ test "a build replaces a folder exactly when builds wrote all that's in it" (
   has_notes: Bool,
 ) with scenarios {
   with_tool(() => {
-    _ = run_command("build wide.txt tests.csv --out earlier")
+    _ = run_command("build other.txt tests.csv --out earlier")
     names = ["table.txt", "lookup.csv", "report.txt"]
     titles = ["Rating table\n", "head,level,discharge\n", "Rating report: Example Dam, gate 2\n"]
     earlier = names.map(name => read_file("earlier/{name}") else panic("the build wrote it"))
@@ -287,14 +289,14 @@ test "a lookup with a bad reading or an edited file exits with 2" with scenarios
 test "whatever fails, the folder is the old build or the new one" with scenarios {
   with_tool(() => {
     _ = run_command(build_example)
-    check_all_or_nothing("build wide.txt tests.csv --out rating")
+    check_all_or_nothing("build other.txt tests.csv --out rating")
   })
 }
 
 // Commands that may run at the same time on the same files.
 table Concurrent | arguments: Str {
-  narrow         | "build gate.txt tests.csv --out rating"
-  wide           | "build wide.txt tests.csv --out rating"
+  example        | "build gate.txt tests.csv --out rating"
+  other          | "build other.txt tests.csv --out rating"
   look_up        | "lookup rating/lookup.csv --head '4.250 m' --opening '0.750 m'"
 }
 
