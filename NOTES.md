@@ -27,6 +27,8 @@
 ## Other rules
 - A build replaces its `--out` folder whole. It refuses one that is a link, or that holds an input or
   anything but a build's three files. The folder above it must exist.
+- A build's file is known by its name, its first words and a fixed phrase in it. One that has been
+  edited but still has those is replaced like any other.
 - A refused build writes nothing. If the fit failed, the message lists what became of each test.
 - The heads and the openings each need at least two values, which rise and aren't negative. A range's
   step has to land on its end.

@@ -134,7 +134,8 @@ fn save(out: cli.File, inputs: [cli.File], documents: Documents) {
 
   folder.save(out.path(), documents) catch failure {
     fail Failure.not_saved(match failure {
-      folder.Occupied(found) => "{out.text()} can't be replaced, since it holds {found.name}"
+      folder.Occupied(found) =>
+        "{out.text()} can't be replaced, since it holds {found.name}, which no build wrote"
       io.Error(e) => e.unquoted()
       error.Error(e) => "{out.text()}: {e}"
     })

@@ -148,7 +148,7 @@ test "a build replaces an earlier one, but never anything else" with scenarios {
 
     write_file("rating/notes.txt", "mine")
     expect run_command(build_example)
-      == failure(3, "rating can't be replaced, since it holds notes.txt")
+      == failure(3, "rating can't be replaced, since it holds notes.txt, which no build wrote")
     expect read_file("rating/notes.txt") == "mine"
   })
 }

@@ -10,19 +10,22 @@ pub data Documents { printed_table: Text, lookup: Text, report: Text }
 // The folder holds something that no build wrote, which replacing it would destroy.
 pub data Occupied { name: Text }
 
+// Each file that a build writes begins with its `title` and contains its `phrase`. People use these
+// names and titles too, so it takes all three to tell a build's file from theirs.
+table Output    | file_name: Str | title: Str      | phrase: Str {
+  printed_table | "table.txt"    | "Rating table"  | "Discharge in m3/s, with a column for each gate"
+  lookup        | "lookup.csv"   | "head,level,"   | "m3/s at "
+  report        | "report.txt"   | "Rating report" | "A residual is the measured discharge less"
+}
+
 // The new folder takes the old one's place in one step, so an operator never finds one build's
 // table beside another's lookup.
 pub fn save(folder: Path, documents: Documents) {
-  files: [(Str, Str)] = [
-    ("table.txt", documents.printed_table),
-    ("lookup.csv", documents.lookup),
-    ("report.txt", documents.report),
-  ]
-
   entries = io.list(folder) catch io.Error { reason: :missing, .. } { [] }
   for entry in entries {
-    is_ours = entry.stat.kind == :file and files.any(((name, _)) => name == entry.name)
-    if not is_ours { fail Occupied { name: entry.name } }
+    if not (entry.stat.kind == :file and is_from_a_build(folder, entry.name)) {
+      fail Occupied { name: entry.name }
+    }
   }
 
   options = system.TreeOptions {
@@ -32,6 +35,14 @@ pub fn save(folder: Path, documents: Documents) {
   }
 
   file_trees.save_tree_with(folder, options, (edit writer) => {
-    for (name, contents) in files { writer.add_file(name, fill: add => add(contents)) }
+    writer.add_file(Output.printed_table.file_name, fill: add => add(documents.printed_table))
+    writer.add_file(Output.lookup.file_name, fill: add => add(documents.lookup))
+    writer.add_file(Output.report.file_name, fill: add => add(documents.report))
   })
+}
+
+fn is_from_a_build(folder: Path, name: Str) -> Bool {
+  output = Output.all.first_where(known => known.file_name == name) else return false
+  contents = io.read("{folder}/{name}")
+  contents.starts_with(output.title) and contents.contains(output.phrase)
 }
