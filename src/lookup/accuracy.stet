@@ -37,3 +37,10 @@ test "the widest cell of a curve deviates most" {
   expect worst_midpoint(squares, (head, _) => F64(head) * F64(head))
     == Deviation { head: 3, opening: 1.5, difference: 4.0 }
 }
+
+// The curve is flat along one side of the cell, so the cell's middle has only half of the error.
+test "a reading midway along a cell's side is tried" {
+  corner = Rating(Axis([0, 2]), Axis([0, 2]), [[0, 0], [0, 8]])
+  expect worst_midpoint(corner, (head, opening) => F64(head) * F64(opening) * F64(opening))
+    == Deviation { head: 2, opening: 1, difference: 2.0 }
+}
