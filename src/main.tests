@@ -89,6 +89,30 @@ test "on drawn gates, a build gives what README's method does" (dam: Dam) with s
   })
 }
 
+test "no reading midway between grid points is further out than the report says" (dam: Dam)
+    with scenarios {
+  if dam.would_fall() { return }
+
+  with_tool(() => {
+    write_file("gate.txt", dam.gate_file())
+    write_file("tests.csv", dam.test_file())
+    expect run_command(build_example).exit_code == 0
+    line = lines_of("rating/report.txt").first_where(text => text.starts_with("a head of "))
+      else panic("the report has a lookup section")
+    (place, some(rest)) = line.cut_text(", by ") else panic("it has a difference")
+    stated = rest.cut(' ').0.to_float() else panic("the difference is a number")
+
+    // The cells, the two interpolations and the report each round by up to half a litre per second.
+    slack = 4.0 * 0.0005 + 1e-7
+    errors = dam.midway_errors()
+    for (_, _, actual) in errors { expect actual.abs() <= stated.abs() + slack }
+    expect errors.any(((head, opening, actual)) => {
+      place == "a head of {metres(head)} and an opening of {metres(opening)}"
+        and (actual - stated).abs() <= slack
+    })
+  })
+}
+
 test "a mistake in a file exits with 2, and names its place" with scenarios {
   with_tool(() => {
     expect run_command("build x tests.csv --out rating") == failure(2, "x: no such file or folder")

@@ -107,6 +107,33 @@ fn Dam.fitted(self) -> Coefficients {
 
 pub fn Dam.discharge(self, head: Int, opening: Int) -> F64 { @flow(@fitted(), head, opening) }
 
+// How far an unrounded lookup is above the formulas, at each reading whose head and opening are
+// each on the grid or midway between two of its values.
+pub fn Dam.midway_errors(self) -> List<(Int, Int, F64)> {
+  var errors = List<(Int, Int, F64)>()
+  for (low, head, high, up) in midway_readings(@heads()) {
+    for (narrow, opening, wide, across) in midway_readings(@openings()) {
+      lower = (1.0 - across) * @discharge(low, narrow) + across * @discharge(low, wide)
+      upper = (1.0 - across) * @discharge(high, narrow) + across * @discharge(high, wide)
+      errors.push((head, opening, (1.0 - up) * lower + up * upper - @discharge(head, opening)))
+    }
+  }
+
+  errors
+}
+
+// Each reading comes between its two marks, and is followed by its share of the way to the second.
+fn midway_readings(marks: [Int]) -> List<(Int, Int, Int, F64)> {
+  var readings = marks.map(mark => (mark, mark, mark, 0.0))
+  for at in 1..marks.size {
+    (low, high) = (marks[at - 1], marks[at])
+    middle = (low + high) / 2
+    readings.push((low, middle, high, F64(middle - low) / F64(high - low)))
+  }
+
+  readings
+}
+
 pub fn Dam.marker(self, head: Int, opening: Int) -> Str {
   if head == 0 or opening == 0 { return "-" }
   if head * 100 <= @band_start * opening { return "w" }
