@@ -10,11 +10,13 @@ import ./rating { Rating }
 // The lookup's discharge less the exact one at a reading, in m3/s.
 pub data Deviation { head: Length, opening: Length, difference: F64 }
 
-// Tries the middle of each cell of the grid, and returns the first with the largest difference.
+// Tries the middle of each cell of the grid, its sides' middles and its corners, and returns the
+// first with the largest difference. The cell's middle isn't enough, since there the error in head
+// can cancel the error in opening.
 pub fn worst_midpoint(rating: Rating, exact: fn(Length, Length) -> F64) -> Deviation {
-  openings = midpoints(rating.openings)
+  openings = with_midpoints(rating.openings)
   var worst: Deviation? = none
-  for head in midpoints(rating.heads) {
+  for head in with_midpoints(rating.heads) {
     for opening in openings {
       found = interpolation.look_up(rating, head, opening) else panic("a midpoint is in the table")
       difference = F64(found.discharge) - exact(head, opening)
@@ -26,16 +28,22 @@ pub fn worst_midpoint(rating: Rating, exact: fn(Length, Length) -> F64) -> Devia
   worst else panic("a table has at least one cell")
 }
 
-fn midpoints(axis: Axis) -> List<Length> {
-  List.filled_by(axis.marks.size - 1, at => {
-    axis.marks[at] + millimetres((axis.marks[at + 1] - axis.marks[at]).units / 2)
-  })
+fn with_midpoints(axis: Axis) -> List<Length> {
+  var values: List<Length> = [axis.first()]
+  for at in 1..axis.marks.size {
+    (low, high) = (axis.marks[at - 1], axis.marks[at])
+    middle = low + millimetres((high - low).units / 2)
+    if middle > low { values.push(middle) }
+    values.push(high)
+  }
+
+  values
 }
 
 test "the widest cell of a curve deviates most" {
   squares = Rating(Axis([0, 1, 5, 6]), Axis([1, 2]), [[0, 0], [1, 1], [25, 25], [36, 36]])
   expect worst_midpoint(squares, (head, _) => F64(head) * F64(head))
-    == Deviation { head: 3, opening: 1.5, difference: 4.0 }
+    == Deviation { head: 3, opening: 1, difference: 4.0 }
 }
 
 // The curve is flat along one side of the cell, so the cell's middle has only half of the error.

@@ -93,6 +93,7 @@ fn lookup_section(deviation: Deviation) -> Text {
     LOOKUP
     Midway between grid points, the lookup is furthest from the fitted formulas at
     {place}, by {signed(deviation.difference, 3)} m3/s. A finer grid lessens this.
+    Other readings aren't tried, and can be further out.
 
     """
 }

@@ -47,6 +47,7 @@ test "the report has each test's residual, and the reason for each one that's se
     LOOKUP
     Midway between grid points, the lookup is furthest from the fitted formulas at
     a head of 0.250 m and an opening of 0.750 m, by +0.963 m3/s. A finer grid lessens this.
+    Other readings aren't tried, and can be further out.
 
     RESIDUALS
     At full size, in m3/s. A residual is the measured discharge less the rated one.
