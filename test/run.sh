@@ -38,3 +38,10 @@ expect_text err 'no such file or folder'
 
 expect_exit 0 "$PROGRAM" --help
 expect_text out usage
+
+# An input may be a pipe, which is what a shell gives for <(command).
+cat tests.csv | expect_exit 0 "$PROGRAM" build gate.txt /dev/fd/3 --out rating 3<&0 < /dev/null
+
+# It may also be a file that has no name any more, as some shells' here-documents are.
+cp gate.txt gone
+{ rm gone; expect_exit 0 "$PROGRAM" build /dev/fd/3 tests.csv --out rating; } 3< gone
