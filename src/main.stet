@@ -123,7 +123,7 @@ fn build_or_refuse(plan: Plan, measurements: [Measurement]) -> Built {
 
 fn save(out: cli.File, inputs: [cli.File], documents: Documents) {
   for input in inputs {
-    is_inside = io.is_within(input.path(), out.path()) catch e {
+    is_inside = folder.holds(out.path(), input.path()) catch e {
       fail Failure.not_saved(e.unquoted())
     }
 

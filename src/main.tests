@@ -185,6 +185,21 @@ test "someone's own report.txt isn't taken for an earlier build" with scenarios 
   })
 }
 
+test "a build never replaces its own input, whatever it's called" with scenarios {
+  with_tool(() => {
+    // This begins as a lookup does, and has a lookup's phrase.
+    tests = """
+      head,level,opening,discharge,id,source,notes
+      2.000 m,,3.000 m,52.6 m3/s,A,field,
+      5.000 m,,1.000 m,56 m3/s,B,field,55 m3/s at the bridge
+      """
+    path = "rating/" + each("table.txt", "lookup.csv", "report.txt", "tests.csv", "old/tests.csv")
+    write_file(path, tests)
+    expect run_command("build gate.txt {path} --out rating").exit_code == 3
+    expect read_file(path) == tests
+  })
+}
+
 // What a folder may hold under one of its names. `titled` is a person's own document whose title is
 // the one that a build would use, and `misplaced` is a build's file under another name.
 type Held = nothing | built | own(Text) | titled(Text) | misplaced

@@ -41,6 +41,16 @@ pub fn save(folder: Path, documents: Documents) {
   })
 }
 
+// Says whether this file is one of those that `save` would replace. It compares the files and not
+// their paths, since a pipe has none.
+pub fn holds(folder: Path, file: Path) -> Bool {
+  for output in Output.all {
+    if io.is_same_file("{folder}/{output.file_name}", file) { return true }
+  }
+
+  false
+}
+
 fn is_from_a_build(folder: Path, name: Str) -> Bool {
   output = Output.all.first_where(known => known.file_name == name) else return false
   contents = io.read("{folder}/{name}")
