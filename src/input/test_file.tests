@@ -21,6 +21,12 @@ test "a spreadsheet's export is read, with its columns in any order" {
     == [Measurement { id: "F1", source: :field, head: 0.5, opening: 1, discharge: 2.0 }]
 }
 
+test "other columns are ignored, though two have one name" {
+  text = "id,source,head,by,opening,by,discharge\nF1,field,0.500 m,AB,1.000 m,CD,2 m3/s\n"
+  expect parse(text)
+    == [Measurement { id: "F1", source: :field, head: 0.5, opening: 1, discharge: 2.0 }]
+}
+
 test "a mistake is reported with its line" {
   (row, expected) = each(
     ("F1,field,5.000 m,1.000 m,56 m3/s", "3: id: was already used on line 2"),
