@@ -27,6 +27,31 @@ test "other columns are ignored, though two have one name" {
     == [Measurement { id: "F1", source: :field, head: 0.5, opening: 1, discharge: 2.0 }]
 }
 
+// There are few names, so that they often repeat, or differ only in case or spaces.
+const other_names: [Str] = ["notes", "Notes", " notes", "", " ", "head gauge", "level"]
+
+// A column to put into a file, with the same words in each row.
+data Other { place: u8, name: u8, words: Text }
+
+test "other columns never change which tests are read" (others: [Other]) {
+  plain = header + "F1,field,5.000 m,1.000 m,56.5 m3/s\nM1,model 1:4,0.500 m,0.100 m,0.25 m3/s\n"
+  var rows = csv.rows(plain, ',')
+  for other in others {
+    at = Int(other.place) % (rows[0].size + 1)
+    rows[0].insert(at, other_names[Int(other.name) % other_names.size])
+    for edit row in rows[1..] { row.insert(at, other.words) }
+  }
+
+  var writer = csv.Writer.for_programs(',')
+  for row in rows { writer.write_row(row) }
+  expect parse(writer.take_text()) == parse(plain)
+}
+
+test "a column that's read can't be given twice" {
+  again = each("id", "source", "head", "opening", "discharge", "Head", " head ")
+  expect mistake_in("{again},{header}").starts_with("1: two columns have the same name")
+}
+
 test "a mistake is reported with its line" {
   (row, expected) = each(
     ("F1,field,5.000 m,1.000 m,56 m3/s", "3: id: was already used on line 2"),
