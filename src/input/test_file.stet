@@ -18,43 +18,62 @@ pub fn parse(text: Str) -> List<Measurement> {
   }
 }
 
+// A row's cells, with the header's name for each.
+data Row { line: Int, names: [Text], cells: [Text] }
+
+// This doesn't use `csv.named_reader`, which refuses a repeated name even if it's never read.
 fn read_rows(text: Str) -> List<Measurement> {
-  var rows = csv.named_reader(text, ',')
-  rows.rename_columns(name => name.trim().lower_ascii())
-  for column in columns {
-    if not rows.names.any(name => name == column) {
-      fail Mistake { line: none, message: "the header has no column named {column}" }
-    }
-  }
-
+  var reader = csv.reader(text, ',')
+  names = read_header(edit reader)
   var measurements = List<Measurement>(), line_of_id = Map<Text, Int>()
-  while rows.next() {
-    // A spreadsheet writes an empty row as bare commas.
-    if rows.row.all(text_in_cell => text_in_cell.is_blank()) { continue }
+  while reader.next() {
+    if reader.row.size != names.size {
+      fail csv.ParseError { line: reader.line, kind: :wrong_cell_count }
+    }
 
-    id = cell(rows, "id")
+    // A spreadsheet writes an empty row as bare commas.
+    if reader.row.all(text_in_cell => text_in_cell.is_blank()) { continue }
+
+    row = Row { line: reader.line, names, cells: reader.row }
+    id = row.cell("id")
     if line_of_id.get(id.text) is some(line) { fail id.mistake("was already used on line {line}") }
     line_of_id[id.text] = id.line
-    measurements.push(read_row(rows))
+    measurements.push(read_row(row))
   }
 
   measurements
 }
 
-fn read_row(rows: csv.Reader) -> Measurement {
-  source = cell(rows, "source")
+fn read_header(edit reader: csv.Reader) -> List<Text> {
+  names = if reader.next() { reader.row.map(name => name.trim().lower_ascii()) } else { [] }
+  for column in columns {
+    count = names.count(name => name == column)
+    if count == 0 {
+      fail Mistake { line: none, message: "the header has no column named {column}" }
+    }
+
+    if count > 1 {
+      fail Mistake { line: reader.line, message: "two columns have the same name, {column}" }
+    }
+  }
+
+  names
+}
+
+fn read_row(row: Row) -> Measurement {
+  source = row.cell("source")
   measurement.at_full_size(
-    cell(rows, "id").label(),
+    row.cell("id").label(),
     read_source(source),
-    cell(rows, "head").length(),
-    cell(rows, "opening").length(),
-    read_discharge(cell(rows, "discharge")),
+    row.cell("head").length(),
+    row.cell("opening").length(),
+    read_discharge(row.cell("discharge")),
   ) else fail source.mistake("the readings are too large to hold at full size")
 }
 
-fn cell(rows: csv.Reader, column: Str) -> Field {
-  text = rows.get(column) else panic("the header was checked")
-  Field { line: rows.line, name: column, text: text.trim() }
+fn Row.cell(self, column: Str) -> Field {
+  at = @names.find_where(name => name == column) else panic("the header was checked")
+  Field { line: @line, name: column, text: @cells[at].trim() }
 }
 
 fn read_source(field: Field) -> Source {

@@ -63,7 +63,8 @@ test "a mistake is reported with its line" {
     ("F2,field,5.000 m,,56 m3/s", "3: opening: "),
     ("F2,field,5.000 m,1.000 m,56", "3: discharge: expected"),
     ("F2,field,5.000 m,1.000 m,NaN m3/s", "3: discharge: expected"),
-    ("F2,field,5.000 m", "3: "),
+    ("F2,field,5.000 m", "3: a row has a different number of cells"),
+    ("F2,field,5.000 m,1.000 m,56 m3/s,", "3: a row has a different number of cells"),
   )
   expect mistake_in(header + "F1,field,5.000 m,1.000 m,56 m3/s\n" + row).starts_with(expected)
 }
