@@ -61,3 +61,8 @@ test "a mistake is reported with its line" {
   )
   expect mistake_after(before, after).starts_with(expected)
 }
+
+test "a mistyped range of openings is refused, and doesn't run out of memory" {
+  expect mistake_after("2.000 m step 1.000 m", "55555555555.000 m step 0.001 m")
+    .starts_with("7: openings: the lip can't rise above 16.000 m")
+}
