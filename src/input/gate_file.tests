@@ -9,10 +9,10 @@ const sample = """
   """
 
 // Returns the mistake in the sample once `before` is replaced with `after`.
-fn mistake_after(before: Str, after: Str) -> Text {
-  _ = parse(sample.replace(before, after)) catch mistake {
-    return "{mistake.line else 0}: {mistake.message}"
-  }
+fn mistake_after(before: Str, after: Str) -> Text { mistake_in(sample.replace(before, after)) }
+
+fn mistake_in(text: Str) -> Text {
+  _ = parse(text) catch mistake { return "{mistake.line else 0}: {mistake.message}" }
 
   "accepted"
 }
@@ -65,4 +65,24 @@ test "a mistake is reported with its line" {
 test "a mistyped range of openings is refused, and doesn't run out of memory" {
   expect mistake_after("2.000 m step 1.000 m", "55555555555.000 m step 0.001 m")
     .starts_with("7: openings: the lip can't rise above 16.000 m")
+}
+
+// No machine can hold a range that has a value for each of this many millimetres.
+type VastEnd = Int where 50_000_000_000_000 <= it <= 250_000_000_000_000
+
+test "a mistake anywhere is reported, however long a range is" (end: VastEnd) {
+  vast = "1.000 m to {length.text(length.millimetres(end))} step 0.001 m"
+  (before, after, expected) = each(
+    ("1.000 m to 2.000 m step 1.000 m", vast, "7: openings: the lip can't rise"),
+    ("0.100 m", vast, "7: openings: must rise"),
+    ("0.100 m", "0.1 m", "7: openings: write"),
+    ("heads = ", "heads = {vast}, ", "6: heads: must rise"),
+    ("heads = ", "heads = -1.000 m, ", "6: heads: can't have a negative"),
+    ("\nopenings", ", top\nopenings", "6: heads: \"top\" isn't a length"),
+    ("-2.400 m", "9223372036854775.000 m", "6: heads: the highest reservoir level"),
+    ("# A comment", "transition band = 2 to 1", "1: transition band: expected"),
+    ("# A comment", "outlier limit = 0%", "1: outlier limit: expected"),
+  )
+  file = sample.replace("0.000 m to 1.000 m step 0.500 m", vast).replace(before, after)
+  expect mistake_in(file).starts_with(expected)
 }
