@@ -31,24 +31,38 @@ table Key         | spelling: Str {
 
 type Settings { fields: Map<Key, Field> }
 
+// Both ends are included. A single length is a range that ends where it starts.
+data Range { first: Length, last: Length, step: Length }
+
+// An axis as it's written. Its ranges are known to make an axis, which ends at `last`.
+data Outline { ranges: List<Range>, last: Length }
+
 pub fn parse(text: Str) -> Plan {
   settings = read_settings(text)
   geometry = read_gate(settings)
+  name: Text? = if settings.fields.get(:gate_name) is some(field) { field.label() } else { none }
+  heads = read_heads(settings.required(:heads), geometry)
+  openings = read_openings(settings.required(:openings), geometry)
+  band = if settings.fields.get(:band) is some(field) {
+    read_band(field)
+  } else {
+    regime.default_band
+  }
+
+  outlier_limit = if settings.fields.get(:outlier_limit) is some(field) {
+    read_outlier_limit(field)
+  } else {
+    fit.default_outlier_limit
+  }
+
+  // The axes are made last, since a mistyped range can have more values than fit in memory.
   Plan {
-    name: if settings.fields.get(:gate_name) is some(field) { field.label() } else { none },
+    name,
     gate: geometry,
-    heads: read_heads(settings.required(:heads), geometry),
-    openings: read_openings(settings.required(:openings), geometry),
-    band: if settings.fields.get(:band) is some(field) {
-      read_band(field)
-    } else {
-      regime.default_band
-    },
-    outlier_limit: if settings.fields.get(:outlier_limit) is some(field) {
-      read_outlier_limit(field)
-    } else {
-      fit.default_outlier_limit
-    },
+    heads: heads.to_axis(),
+    openings: openings.to_axis(),
+    band,
+    outlier_limit,
   }
 }
 
@@ -102,18 +116,18 @@ fn read_positive(field: Field) -> Length {
   value
 }
 
-fn read_heads(field: Field, geometry: Gate) -> Axis {
-  heads = read_axis(field)
-  if geometry.sill_elevation.checked_add(heads.last()) is none {
+fn read_heads(field: Field, geometry: Gate) -> Outline {
+  heads = read_outline(field)
+  if geometry.sill_elevation.checked_add(heads.last) is none {
     fail field.mistake("the highest reservoir level is too large to hold")
   }
 
   heads
 }
 
-fn read_openings(field: Field, geometry: Gate) -> Axis {
-  openings = read_axis(field)
-  if not geometry.can_open_to(openings.last()) {
+fn read_openings(field: Field, geometry: Gate) -> Outline {
+  openings = read_outline(field)
+  if not geometry.can_open_to(openings.last) {
     highest = length.text(geometry.trunnion_height + geometry.radius)
     fail field.mistake("the lip can't rise above {highest}, the trunnion height plus the radius")
   }
@@ -122,17 +136,26 @@ fn read_openings(field: Field, geometry: Gate) -> Axis {
 }
 
 // Reads a list of lengths and ranges, such as "0.100 m, 0.500 m to 2.000 m step 0.500 m".
-fn read_axis(field: Field) -> Axis {
-  var marks = List<Length>()
-  for item in field.text.split(',') {
-    marks.append(read_marks(Field { ..field, text: item.trim() }))
+fn read_outline(field: Field) -> Outline {
+  ranges = field.text.split(',').map(item => read_range(Field { ..field, text: item.trim() }))
+
+  // Each range rises, so their values make an axis exactly when their ends do.
+  var ends = List<Length>()
+  for range in ranges {
+    ends.push(range.first)
+    if range.last > range.first { ends.push(range.last) }
   }
 
-  Axis(marks) catch problem { fail field.mistake(problem.message) }
+  checked = Axis(ends) catch problem { fail field.mistake(problem.message) }
+  Outline { ranges, last: checked.last() }
 }
 
-fn read_marks(field: Field) -> List<Length> {
-  (start, some(rest)) = field.text.cut_text(" to ") else return [field.length()]
+fn read_range(field: Field) -> Range {
+  (start, some(rest)) = field.text.cut_text(" to ") else {
+    only = field.length()
+    return Range { first: only, last: only, step: 0.001 }
+  }
+
   (end, some(stride)) = rest.cut_text(" step ")
     else fail field.mistake("expected a range such as \"0.000 m to 2.000 m step 0.500 m\"")
   first = Field { ..field, text: start.trim() }.length()
@@ -146,9 +169,22 @@ fn read_marks(field: Field) -> List<Length> {
     fail field.mistake("steps of {length.text(step)} don't land on {length.text(last)}")
   }
 
-  steps = (last - first).units / step.units
-  if steps >= Size.max_items() { fail field.mistake("the range has too many values to hold") }
-  List.filled_by(steps + 1, index => first + step * index)
+  range = Range { first, last, step }
+  if range.steps() >= Size.max_items() {
+    fail field.mistake("the range has too many values to hold")
+  }
+
+  range
+}
+
+fn Range.steps(self) -> Int { (@last - @first).units / @step.units }
+
+fn Outline.to_axis(self) -> Axis {
+  marks = @ranges.flat_map(range => {
+    List.filled_by(range.steps() + 1, index => range.first + range.step * index)
+  })
+
+  Axis(marks) catch _ { panic("the ranges' ends were checked") }
 }
 
 fn read_band(field: Field) -> Band {

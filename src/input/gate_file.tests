@@ -86,3 +86,25 @@ test "a mistake anywhere is reported, however long a range is" (end: VastEnd) {
   file = sample.replace("0.000 m to 1.000 m step 0.500 m", vast).replace(before, after)
   expect mistake_in(file).starts_with(expected)
 }
+
+type Few = Int where 0 <= it <= 3
+
+// A range, in millimetres. One with no steps is written as a single length.
+data Span { first: u8, steps: Few, step: Few }
+
+test "ranges are accepted exactly when all their values rise, and give just those" (spans: [Span]) {
+  var items = List<Text>(), values = List<Length>()
+  for span in spans.first_items(4) {
+    (first, step) = (length.millimetres(span.first % 32), length.millimetres(span.step + 1))
+    for index in 0..=span.steps { values.push(first + step * index) }
+    last = first + step * span.steps
+    items.push(if span.steps == 0 { "{first} m" } else { "{first} m to {last} m step {step} m" })
+  }
+
+  file = sample.replace("0.000 m to 1.000 m step 0.500 m", items.join(", "))
+  if values.size >= 2 and values.is_sorted() and Set.of(values).size == values.size {
+    expect parse(file).heads.marks == values
+  } else {
+    expect mistake_in(file).starts_with("6: heads: ")
+  }
+}
