@@ -77,6 +77,12 @@ fn run(command: Command) {
 }
 
 fn build(gate: cli.File, tests: cli.File, out: cli.File) {
+  // What's built is the plan and all of the tests, just as they were read.
+  claim before builder.build(asked, given) {
+    (any gate_file.parse(_) returned written { identical(asked, written) })
+      and any test_file.parse(_) returned listed { identical(given, listed) }
+  }
+
   // The three files are made from one build, and are saved together.
   claim folder.save.calls.size <= 1
   claim if succeeds { folder.save returned _ }

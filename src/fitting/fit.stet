@@ -41,6 +41,9 @@ pub fn fit(gate: Gate, band: Band, limit: OutlierLimit, measurements: [Measureme
     every outcome in result.outcomes { is_fair(gate, band, limit, measurements, outcome) }
   }
 
+  // A refusal names a regime that is at fault, and its reasons are true too.
+  claim if fails NoFit(failure) { is_fair_refusal(gate, band, limit, measurements, failure) }
+
   // A test that's set aside has no part in either mean.
   claim if succeeds {
     identical(result.model.weir_coefficient, mean_of_used(:weir, result.outcomes))
@@ -96,6 +99,12 @@ fn agreed_median(regime: Regime, outcomes: [Outcome], limit: OutlierLimit) -> F6
   claim succeeds == most_agree(limit, coefficients_in(regime, outcomes))
   claim if succeeds {
     identical(result, median_of(coefficients_in(regime, outcomes)))
+  }
+
+  claim if fails NoFit(failure) {
+    failure.regime == regime
+      and identical(failure.outcomes, outcomes)
+      and (failure.shortfall == :no_tests) == (coefficients_in(regime, outcomes).size == 0)
   }
 
   sorted = used_coefficients(regime, outcomes).sorted()

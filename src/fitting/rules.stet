@@ -23,6 +23,25 @@ pub spec fn is_fair(
   }
 }
 
+// The regime has no majority, and it's said to have no usable test only if it has none.
+pub spec fn is_fair_refusal(
+  gate: Gate,
+  band: Band,
+  limit: OutlierLimit,
+  all: [Measurement],
+  failure: NoFit,
+) -> Bool {
+  failure.regime is :weir | :orifice
+    and not has_majority(gate, band, limit, failure.regime, all)
+    and (failure.shortfall == :no_tests)
+      == (usable_coefficients(gate, band, failure.regime, all).size == 0)
+    and every outcome in failure.outcomes {
+      if outcome.verdict is :set_aside(reason) {
+        is_true_of(gate, band, limit, all, reason, outcome.measurement)
+      }
+    }
+}
+
 spec fn is_true_of(
   gate: Gate,
   band: Band,

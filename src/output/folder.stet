@@ -21,6 +21,16 @@ table Output    | file_name: Str | title: Str      | phrase: Str {
 // The new folder takes the old one's place in one step, so an operator never finds one build's
 // table beside another's lookup.
 pub fn save(folder: Path, documents: Documents) {
+  // All that it writes is one tree, in place of this folder.
+  claim never uses files except [
+    files.read,
+    file_trees.save_tree_with,
+    file_trees.TreeWriter.add_file,
+  ]
+  claim file_trees.save_tree_with.calls.size <= 1
+  claim before file_trees.save_tree_with(to, _, _) { identical(to, folder) }
+  claim if succeeds { file_trees.save_tree_with returned _ }
+
   entries = io.list(folder) catch io.Error { reason: :missing, .. } { [] }
   for entry in entries {
     if not (entry.stat.kind == :file and is_from_a_build(folder, entry.name)) {
