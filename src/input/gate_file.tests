@@ -74,8 +74,8 @@ test "a mistake anywhere is reported, however long a range is" (end: VastEnd) {
   vast = "1.000 m to {length.text(length.millimetres(end))} step 0.001 m"
   (before, after, expected) = each(
     ("1.000 m to 2.000 m step 1.000 m", vast, "7: openings: the lip can't rise"),
-    ("0.100 m", vast, "7: openings: must rise"),
-    ("0.100 m", "0.1 m", "7: openings: write"),
+    ("= 0.100 m", "= {vast}", "7: openings: must rise"),
+    ("= 0.100 m", "= 0.1 m", "7: openings: write"),
     ("heads = ", "heads = {vast}, ", "6: heads: must rise"),
     ("heads = ", "heads = -1.000 m, ", "6: heads: can't have a negative"),
     ("\nopenings", ", top\nopenings", "6: heads: \"top\" isn't a length"),
