@@ -1,37 +1,7 @@
 # Notes
 
 ## Open questions
-1. **Which formulas?** SPEC.md names the two regimes but gives no equations. README.md states the
-   ones chosen. They assume that tailwater never drowns the gate, and leave approach velocity and
-   pier contraction inside the fitted coefficients. An engineer should confirm that they suit the dam.
-2. **What is "the stated tolerance"?** SPEC.md states none, and it isn't among the engineer's
-   inputs. It's taken to be 0.001 m3/s, the table's last digit, and each report states it.
-3. **Where is the transition band?** SPEC.md doesn't say. It runs from a head of 1.20 times the
-   opening to 1.80 times, unless the gate file gives another.
-4. **What if the tests contradict the rules?** Some pairs of coefficients can't be joined across the
-   band without discharge falling. The build is then refused, with the place and what to change. No
-   discharge is ever adjusted to hide a fall.
-5. **Is "1.25 m" a reading?** It couldn't print back as the same text, so it's refused, and the
-   message shows how to write it.
-6. **Should an impossible coefficient stop a build?** Any pair that can be joined is accepted. Tests
-   whose discharges are really in cubic feet per second give coefficients of about 25 and 35, a table
-   that's 35 times too large and small residuals. The alternative is a range from an engineer.
-7. **How far may a lookup be from the formulas?** There's no limit. It interpolates straight across
-   the band's edges, so the example gives 220.104 m3/s at a head of 5.400 m and an opening of 4.500 m,
-   where the formulas give 233.4. The alternatives are to refuse a grid that's too coarse, or to look
-   up by the formulas, which would no longer match what an operator works out from the table.
-8. **Should a lookup.csv that was changed be refused?** It's accepted if it still keeps a table's
-   rules. So an edited cell or a deleted row changes the answers with no warning, and a file that's
-   cut off at the end of a row is a table with fewer heads. A checksum would catch these, but would
-   add a line to the spreadsheet and forbid deliberate edits.
-9. **Should the formulas be checked between the table's openings?** They aren't, so tests that are
-   refused on a fine grid can pass on a coarse one that has no opening whose band is among its heads.
-   That table and its lookups still never fall. Checking there would refuse such builds too.
-10. **Should an outlier count toward its regime's median?** It does, though not toward the
-    coefficient. Among 47, 50, 52, 54, 56 and 500 m3/s at one point, 47 is set aside, but it's used
-    once 500 is deleted. The alternative is to drop the worst test and take the median again.
-11. **How large may a grid be?** It has no limit but memory, at about 65 bytes for each cell, so a
-    mistyped last head can use it all. The alternative is a most that the owner chooses.
+None.
 
 ## Rules that must always hold
 1. At a fixed opening, discharge never falls as the head rises, in the table or between its rows.
@@ -45,6 +15,15 @@
 8. A build never destroys a file that no build wrote.
 
 ## Other rules
+- The formulas are README.md's. They leave approach velocity and pier contraction inside the fitted
+  coefficients.
+- SPEC.md's "stated tolerance" is 0.001 m3/s, the table's last digit, and each report states it.
+- If the coefficients can't be joined across the band without discharge falling, the build is refused,
+  with the place and what to change. No discharge is ever adjusted to hide a fall.
+- The formulas are checked only at the table's openings, so tests that are refused on a fine grid can
+  pass on a coarse one.
+- "1.25 m" isn't a reading, since it couldn't print back as the same text. The message shows how to
+  write it.
 - A build replaces its `--out` folder whole. It refuses one that is a link, or that holds an input or
   anything but a build's three files. The folder above it must exist.
 - A build's file is known by its name, its first words and a fixed phrase in it. One that has been
@@ -59,6 +38,8 @@
 - The band starts at 1.00 or more. A point exactly on its edge is free-weir or orifice flow.
 - More than half of a regime's usable tests must be within the outlier limit. One test is enough.
   A test exactly on the limit is within it.
+- An outlier counts toward its regime's median, though not toward the coefficient. The median is taken
+  once, so a wild test can get a good one set aside.
 - Field and model tests have the same weight. A model's scale is a whole number.
 - A test that's set aside still has its residual, unless its opening is impossible.
 - A test row that can't be read, or that repeats an id, stops the build. Other columns are ignored,
@@ -67,4 +48,8 @@
 - In the gate file, a line that starts with # is a comment. An unknown or repeated setting is a mistake.
 - The table's discharges are rounded to the nearest 0.001 m3/s. A lookup rounds after each of its two
   interpolations.
+- A lookup interpolates straight across the band's edges, with no limit on how far it is from the
+  formulas.
+- A lookup.csv that was edited, or cut off at the end of a row, is accepted if it still keeps a table's
+  rules.
 - The table may go beyond the heads that were tested. The report gives their range for each regime.
