@@ -1,3 +1,4 @@
+import ./fitting/ranges { default_ranges }
 import ./hydraulics/gate { Gate }
 import ./hydraulics/regime { default_band }
 import ./hydraulics/samples { sample_gate, sample_model }
@@ -5,7 +6,15 @@ import ./lookup/axis { Axis }
 import ./units/length { millimetres }
 
 fn plan_for(gate: Gate, heads: Axis, openings: Axis) -> Plan {
-  Plan { name: none, gate, heads, openings, band: default_band, outlier_limit: 10 }
+  Plan {
+    name: none,
+    gate,
+    heads,
+    openings,
+    band: default_band,
+    outlier_limit: 10,
+    coefficient_ranges: default_ranges,
+  }
 }
 
 // One test in each regime, which match the model exactly.

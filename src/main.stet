@@ -90,8 +90,10 @@ fn build(gate: cli.File, tests: cli.File, out: cli.File) {
     any builder.build(asked, _) returned made {
       documents.printed_table == printed_table.text(asked.name, made.fit.model, made.rating)
         and documents.lookup == lookup_csv.text(asked.gate.sill_elevation, made.rating)
-        and documents.report
-          == report.text(asked.name, asked.outlier_limit, made.fit, made.findings, made.deviation)
+        and documents.report == report.text(
+          asked.name, asked.outlier_limit, asked.coefficient_ranges, made.fit, made.findings,
+          made.deviation,
+        )
     }
   }
 
@@ -104,7 +106,10 @@ fn build(gate: cli.File, tests: cli.File, out: cli.File) {
   save(out, [gate, tests], Documents {
     printed_table: printed_table.text(plan.name, built.fit.model, built.rating),
     lookup: lookup_csv.text(plan.gate.sill_elevation, built.rating),
-    report: report.text(plan.name, plan.outlier_limit, built.fit, built.findings, built.deviation),
+    report: report.text(
+      plan.name, plan.outlier_limit, plan.coefficient_ranges, built.fit, built.findings,
+      built.deviation,
+    ),
   })
 
   used = built.fit.outcomes.count(outcome => outcome.verdict is :used(_))

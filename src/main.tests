@@ -37,6 +37,16 @@ test "a build writes the table, the lookup and the report" with scenarios {
   })
 }
 
+test "the report's settings show the gate file's ranges" with scenarios {
+  with_tool(() => {
+    write_file("gate.txt", text_of(example_gate) + "orifice coefficient range = 0.9 to 2")
+    expect run_command(build_example).exit_code == 0
+    report = lines_of("rating/report.txt")
+    expect report.has("Weir coefficient range     0.40 to 1.00")
+    expect report.has("Orifice coefficient range  0.90 to 2.00")
+  })
+}
+
 fn lines_of(path: Str) -> List<Text> {
   contents = read_file(path) else panic("the build wrote it")
   contents.lines().map(line => Text(line))
@@ -174,6 +184,17 @@ test "a build replaces an earlier one, but never anything else" with scenarios {
     expect run_command(build_example)
       == failure(3, "rating can't be replaced, since it holds notes.txt, which no build wrote")
     expect read_file("rating/notes.txt") == "mine"
+  })
+}
+
+test "a build whose report has no ranges can still be looked up and replaced" with scenarios {
+  with_tool(() => {
+    _ = run_command(build_example)
+    earlier = lines_of("rating/report.txt").filter(line => not line.contains("coefficient range"))
+    write_file("rating/report.txt", earlier.join("\n"))
+    expect look_up_example("--head '4.250 m' --opening '0.750 m'").stdout.starts_with("38.769 m3/s")
+    expect run_command(build_example).exit_code == 0
+    expect lines_of("rating/report.txt").size == earlier.size + 2
   })
 }
 
@@ -367,6 +388,8 @@ test "damaged input is built or refused, and never crashes" (
   plan = gate_file.parse(gate) catch _ { return }
   measurements = test_file.parse(tests) catch _ { return }
   built = build_or_refuse(plan, measurements) catch _ { return }
-  expect not report.text(plan.name, plan.outlier_limit, built.fit, built.findings, built.deviation)
-    .contains("NaN")
+  expect not report.text(
+    plan.name, plan.outlier_limit, plan.coefficient_ranges, built.fit, built.findings,
+    built.deviation,
+  ).contains("NaN")
 }

@@ -2,6 +2,7 @@
 pub module
 
 import /src/fitting/fit { OutlierLimit }
+import /src/fitting/ranges { Bound, CoefficientRange, CoefficientRanges, default_ranges }
 import /src/hydraulics/gate { Gate }
 import /src/hydraulics/regime { Band, Ratio }
 import /src/lookup/axis { Axis }
@@ -15,6 +16,7 @@ pub data Plan {
   openings: Axis,
   band: Band,
   outlier_limit: OutlierLimit,
+  coefficient_ranges: CoefficientRanges,
 }
 
 table Key         | spelling: Str {
@@ -27,6 +29,8 @@ table Key         | spelling: Str {
   openings        | "openings"
   band            | "transition band"
   outlier_limit   | "outlier limit"
+  weir_range      | "weir coefficient range"
+  orifice_range   | "orifice coefficient range"
 }
 
 type Settings { fields: Map<Key, Field> }
@@ -55,6 +59,11 @@ pub fn parse(text: Str) -> Plan {
     fit.default_outlier_limit
   }
 
+  coefficient_ranges = CoefficientRanges {
+    weir: read_coefficient_range(settings, :weir_range) else default_ranges.weir,
+    orifice: read_coefficient_range(settings, :orifice_range) else default_ranges.orifice,
+  }
+
   // The axes are made last, since a mistyped range can have more values than fit in memory.
   Plan {
     name,
@@ -63,6 +72,7 @@ pub fn parse(text: Str) -> Plan {
     openings: openings.to_axis(),
     band,
     outlier_limit,
+    coefficient_ranges,
   }
 }
 
@@ -206,4 +216,26 @@ fn read_outlier_limit(field: Field) -> OutlierLimit {
   }
 
   fail field.mistake("expected a whole percentage above zero, such as \"10%\"")
+}
+
+// Returns none if the setting isn't given.
+fn read_coefficient_range(settings: Settings, key: Key) -> CoefficientRange? {
+  field = try settings.fields.get(key)
+  if field.text.cut_text(" to ") is (first, some(second))
+      and read_bound(first.trim()) is some(low)
+      and read_bound(second.trim()) is some(high)
+      and 0 < low < high {
+    return CoefficientRange { low, high }
+  }
+
+  fail field.mistake(
+    "expected two rising numbers above zero, with at most two decimals, such as \"0.40 to 1.50\""
+  )
+}
+
+// `Bound.read` alone would also take an exponent, or a third decimal that's zero.
+fn read_bound(number: Str) -> Bound? {
+  is_plain = number.bytes.all(byte => byte.is_digit() or byte == '.')
+  decimals = number.cut('.').1 else ""
+  if is_plain and decimals.size <= 2 { Bound.read(number) } else { none }
 }

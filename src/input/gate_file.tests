@@ -32,6 +32,43 @@ test "the optional settings are read" {
   expect plan.outlier_limit == 25
 }
 
+test "each coefficient has its default range, unless the file gives it another" {
+  (settings, weir, orifice) = each(
+    ("", "0.40 to 1.00", "0.60 to 1.40"),
+    ("weir coefficient range = 0.40 to 1.50", "0.40 to 1.50", "0.60 to 1.40"),
+    ("orifice coefficient range = 0.60 to 2.00", "0.40 to 1.00", "0.60 to 2.00"),
+    (
+      "orifice coefficient range=0.5  to  2\nweir coefficient range = 0.01 to 0.02",
+      "0.01 to 0.02",
+      "0.50 to 2.00",
+    ),
+  )
+  found = parse("{sample}\n{settings}").coefficient_ranges
+  expect found.weir.text() == weir and found.orifice.text() == orifice
+}
+
+test "a coefficient's range is two rising numbers above zero, with at most two decimals" {
+  name = each("weir coefficient range", "orifice coefficient range")
+  value = each(
+    "",
+    "0.40",
+    "0.40 to",
+    "0.40 - 1.00",
+    "0.40 to 1.00 to 1.50",
+    "1.00 to 0.40",
+    "0.70 to 0.7",
+    "0.00 to 1.00",
+    "-0.40 to 1.00",
+    "0.405 to 1.00",
+    "0.40 to 1.000",
+    "0.40 to 1e1",
+    "0.4.0 to 1.00",
+    ". to 1.00",
+    "0.40 m to 1.00 m",
+  )
+  expect mistake_after("# A comment", "{name} = {value}").starts_with("1: {name}: expected two")
+}
+
 test "a mistake is reported with its line" {
   (before, after, expected) = each(
     ("width = 9.000 m", "", "0: width: is missing"),
@@ -82,6 +119,8 @@ test "a mistake anywhere is reported, however long a range is" (end: VastEnd) {
     ("-2.400 m", "9223372036854775.000 m", "6: heads: the highest reservoir level"),
     ("# A comment", "transition band = 2 to 1", "1: transition band: expected"),
     ("# A comment", "outlier limit = 0%", "1: outlier limit: expected"),
+    ("# A comment", "weir coefficient range = 1", "1: weir coefficient range: expected"),
+    ("# A comment", "orifice coefficient range = 1", "1: orifice coefficient range: expected"),
   )
   file = sample.replace("0.000 m to 1.000 m step 0.500 m", vast).replace(before, after)
   expect mistake_in(file).starts_with(expected)

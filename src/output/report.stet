@@ -4,6 +4,7 @@ pub module
 import unicode { Align }
 import /src/fitting/fit { Fit, Outcome, OutlierLimit, Reason }
 import /src/fitting/measurement { Measurement }
+import /src/fitting/ranges { CoefficientRanges }
 import /src/hydraulics/checks { Findings }
 import /src/hydraulics/flow { Model }
 import /src/hydraulics/regime { Regime }
@@ -23,13 +24,14 @@ pub table explain(reason: Reason) -> Str {
 pub fn text(
   name: Text?,
   limit: OutlierLimit,
+  allowed: CoefficientRanges,
   fitted: Fit,
   findings: Findings,
   deviation: Deviation,
 ) -> Text {
   [
     printed_table.title("Rating report", name),
-    settings_section(fitted.model, limit),
+    settings_section(fitted.model, limit, allowed),
     coefficients_section(fitted),
     checks_section(findings),
     lookup_section(deviation),
@@ -38,7 +40,7 @@ pub fn text(
   ].join("\n")
 }
 
-fn settings_section(model: Model, limit: OutlierLimit) -> Text {
+fn settings_section(model: Model, limit: OutlierLimit, allowed: CoefficientRanges) -> Text {
   rows: List<List<Text>> = [
     ["Sill elevation", length.text(model.gate.sill_elevation)],
     ["Width", length.text(model.gate.width)],
@@ -46,6 +48,8 @@ fn settings_section(model: Model, limit: OutlierLimit) -> Text {
     ["Trunnion height", length.text(model.gate.trunnion_height)],
     ["Transition band", "heads of {model.band.start} to {model.band.end} times the opening"],
     ["Outlier limit", "{limit}% from the median coefficient of a test's regime"],
+    ["Weir coefficient range", allowed.weir.text()],
+    ["Orifice coefficient range", allowed.orifice.text()],
   ]
   "SETTINGS\n" + unicode.format_table(rows, [])
 }

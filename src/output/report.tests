@@ -1,4 +1,5 @@
 import /src/fitting/draws { Draw }
+import /src/fitting/ranges { default_ranges }
 import /src/hydraulics/regime { default_band }
 import /src/hydraulics/samples { sample_gate }
 import /src/units/length { Length }
@@ -10,7 +11,8 @@ fn point(id: Str, head: Length, opening: Length, discharge: F64) -> Measurement 
 fn report_on(points: [Measurement]) -> Text {
   findings = Findings { slope_count: 6, boundary_count: 2 }
   deviation = Deviation { head: 0.25, opening: 0.75, difference: 0.963 }
-  text("Gate 2", 10, fit.fit(sample_gate, default_band, 10, points), findings, deviation)
+  fitted = fit.fit(sample_gate, default_band, 10, points)
+  text("Gate 2", 10, default_ranges, fitted, findings, deviation)
 }
 
 // A and B are at one point, so they're rated at their geometric mean, which is 52.5.
@@ -26,12 +28,14 @@ test "the report has each test's residual, and the reason for each one that's se
     Rating report: Gate 2
 
     SETTINGS
-    Sill elevation   212.400 m
-    Width            9.000 m
-    Radius           10.000 m
-    Trunnion height  6.000 m
-    Transition band  heads of 1.20 to 1.80 times the opening
-    Outlier limit    10% from the median coefficient of a test's regime
+    Sill elevation             212.400 m
+    Width                      9.000 m
+    Radius                     10.000 m
+    Trunnion height            6.000 m
+    Transition band            heads of 1.20 to 1.80 times the opening
+    Outlier limit              10% from the median coefficient of a test's regime
+    Weir coefficient range     0.40 to 1.00
+    Orifice coefficient range  0.60 to 1.40
 
     COEFFICIENTS
     Regime     Coefficient  Tests used  RMS residual  Heads tested

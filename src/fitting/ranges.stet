@@ -1,0 +1,16 @@
+// The ranges that the fitted coefficients have to be in. Tests in the wrong units agree with each
+// other as well as good ones do, so only the size of their coefficient gives them away.
+pub module
+
+pub type Bound = Decimal(2)
+
+// Both ends are inside the range.
+pub data CoefficientRange { low: Bound, high: Bound } where 0 < low < high
+pub data CoefficientRanges { weir: CoefficientRange, orifice: CoefficientRange }
+
+pub const default_ranges: CoefficientRanges = CoefficientRanges {
+  weir: CoefficientRange { low: 0.40, high: 1.00 },
+  orifice: CoefficientRange { low: 0.60, high: 1.40 },
+}
+
+pub fn CoefficientRange.text(self) -> Text { "{@low} to {@high}" }
