@@ -168,6 +168,60 @@ test "a refused build exits with 1, says why, and leaves the earlier one alone" 
   })
 }
 
+// Builds the example's gate, with more settings, from these rows of tests.
+fn build_from(rows: [Str], settings: Str = "") -> CommandResult {
+  write_file("gate.txt", text_of(example_gate) + settings)
+  write_file("tests.csv", "id,source,head,opening,discharge\n{rows.join("\n")}\n")
+  run_command(build_example)
+}
+
+const two_used = "Wrote 17 heads by 8 openings to rating. Tests: 2 used, 0 set aside.\n"
+
+test "tests in cubic feet per second give no table" with scenarios {
+  with_tool(() => {
+    expect build_from(["F1,field,1.250 m,3.000 m,929 m3/s", "F4,field,4.200 m,0.500 m,943 m3/s"])
+      == failure(1, """
+        the free weir coefficient is 25.0164, outside its range of 0.40 to 1.00
+        the orifice coefficient is 35.1381, outside its range of 0.60 to 1.40
+        Check the units, the model scales and the gate's width.
+          F1: free weir, with a coefficient of 25.0164
+          F4: orifice, with a coefficient of 35.1381
+        """)
+    expect read_file("rating/table.txt") is none
+  })
+}
+
+test "model tests that are marked as field tests give no table" with scenarios {
+  with_tool(() => {
+    outcome =
+      build_from(["M1,field,0.180 m,0.200 m,0.05648 m3/s", "M3,field,0.300 m,0.120 m,0.05970 m3/s"])
+    expect outcome.exit_code == 1 and outcome.stderr.contains("coefficient is 0.0278, outside")
+  })
+}
+
+test "the gate file's ranges take the place of the defaults" with scenarios {
+  with_tool(() => {
+    rows: [Str] = ["F1,field,1.250 m,3.000 m,52.6 m3/s", "F4,field,4.200 m,0.500 m,53.4 m3/s"]
+    wider = "weir coefficient range = 0.40 to 1.50\norifice coefficient range = 0.60 to 2.00\n"
+    expect build_from(rows).exit_code == 1
+    expect build_from(rows, wider) == CommandResult { stdout: two_used }
+  })
+}
+
+test "a coefficient is judged to the four decimals that the report prints" with scenarios {
+  with_tool(() => {
+    weir = "F1,field,1.250 m,3.000 m,26.3 m3/s"
+    range = "orifice coefficient range = 0.60 to 0.98\n"
+    expect build_from([weir, "F4,field,4.200 m,0.500 m,26.301 m3/s"], range)
+      == CommandResult { stdout: two_used }
+    expect read_file("rating/report.txt")?.contains(" 0.9800 ") == true
+
+    outcome = build_from([weir, "F4,field,4.200 m,0.500 m,26.303 m3/s"], range)
+    expect outcome.exit_code == 1
+    expect outcome.stderr.starts_with("spillway: the orifice coefficient is 0.9801, outside")
+  })
+}
+
 test "a build replaces an earlier one, but never anything else" with scenarios {
   with_tool(() => {
     _ = run_command(build_example)
