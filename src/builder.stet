@@ -26,6 +26,7 @@ pub fn build(plan: Plan, measurements: [Measurement]) -> Built {
     identical(result.fit, fit.fit(plan.gate, plan.band, plan.outlier_limit, measurements))
   }
 
+  claim if succeeds { is_in_range(plan, result.fit.model) }
   claim if succeeds {
     is_sound(plan, result.fit.model)
       and checks.describes(result.findings, result.fit.model, plan.heads.marks, plan.openings.marks)
@@ -66,6 +67,11 @@ pub fn build(plan: Plan, measurements: [Measurement]) -> Built {
 
 fn cell(model: Model, head: Length, opening: Length) -> Discharge {
   discharge.nearest(model.discharge(head, opening)) else fail TooLarge { head, opening }
+}
+
+spec fn is_in_range(plan: Plan, model: Model) -> Bool {
+  plan.coefficient_ranges.weir.holds(model.weir_coefficient)
+    and plan.coefficient_ranges.orifice.holds(model.orifice_coefficient)
 }
 
 spec fn is_sound(plan: Plan, model: Model) -> Bool {

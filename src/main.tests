@@ -222,6 +222,72 @@ test "a coefficient is judged to the four decimals that the report prints" with 
   })
 }
 
+test "on drawn gates, tests in the wrong units never replace a table" (dam: Dam) with scenarios {
+  with_tool(() => {
+    _ = run_command(build_example)
+    paths = ["rating/table.txt", "rating/lookup.csv", "rating/report.txt"]
+    earlier = paths.map(path => read_file(path))
+    write_file("gate.txt", dam.gate_file())
+
+    // Cubic feet per second, the reverse of that, litres per second and cubic metres per minute.
+    for misread in [35.3147, 1.0 / 35.3147, 1000.0, 60.0] {
+      write_file("tests.csv", dam.test_file(misread))
+      outcome = run_command(build_example)
+      expect outcome.exit_code == 1 and outcome.stderr.contains("Check the units")
+      expect paths.map(path => read_file(path)) == earlier
+    }
+  })
+}
+
+// Where a range lies. The second and the fourth have the coefficient on an end.
+table Placing | low: Int | high: Int {
+  below       | -9       | -1
+  up_to       | -9       | 0
+  around      | -1       | 1
+  up_from     | 0        | 9
+  above       | 1        | 9
+}
+
+fn Placing.range(self, percent: Int) -> Text {
+  [@low, @high].map(offset => (F64(percent + offset) / 100.0).to_fixed(2)).join(" to ")
+}
+
+test "on drawn gates, a refusal names just the regimes that are out of range, ahead of any fall" (
+  dam: Dam,
+  weir: Placing,
+  orifice: Placing,
+) with scenarios {
+  with_tool(() => {
+    var gate = dam.gate_file(), faults = List<Text>()
+    for (key, label, placing, percent) in [
+      ("weir", "free weir", weir, Int(dam.weir)),
+      ("orifice", "orifice", orifice, Int(dam.orifice)),
+    ] {
+      range = placing.range(percent)
+      gate.add("\n{key} coefficient range = {range}")
+      if placing is :below | :above {
+        faults.push("the {label} coefficient is 0.{percent}00, outside its range of {range}")
+      }
+    }
+
+    write_file("gate.txt", gate)
+    write_file("tests.csv", dam.test_file())
+    outcome = run_command(build_example)
+    if faults.is_empty() {
+      expect outcome.exit_code == if dam.would_fall() { 1 } else { 0 }
+      expect not outcome.stderr.contains("range")
+      return
+    }
+
+    expect outcome.exit_code == 1 and read_file("rating/table.txt") is none
+    (said, some(tests)) =
+      outcome.stderr.cut_text("\nCheck the units") else panic("{outcome.stderr}")
+    expect said == "spillway: " + faults.join("\n")
+    expect tests.lines()[1..].map(line => Text(line.cut(',').0))
+      == ["  T0: free weir", "  T1: free weir", "  T2: orifice", "  T3: orifice", "  T4: set aside"]
+  })
+}
+
 test "a build replaces an earlier one, but never anything else" with scenarios {
   with_tool(() => {
     _ = run_command(build_example)

@@ -83,11 +83,13 @@ fn Dam.row(self, scale: Int, head: Int, opening: Int, factor: F64) -> Row {
   Row { scale, head, opening, discharge: (measured * 1e9).round() / 1e9 }
 }
 
-pub fn Dam.test_file(self) -> Text {
+// Each discharge is written as `misread` times what was measured.
+pub fn Dam.test_file(self, misread: F64 = 1.0) -> Text {
   var file = "id,source,head,opening,discharge\n"
   for at, row in @rows() {
     source = if row.scale == 1 { "field" } else { "model 1:{row.scale}" }
-    readings = "{metres(row.head)},{metres(row.opening)},{row.discharge.to_fixed(9)} m3/s"
+    discharge = (row.discharge * misread).to_fixed(9)
+    readings = "{metres(row.head)},{metres(row.opening)},{discharge} m3/s"
     file.add("T{at},{source},{readings}\n")
   }
 

@@ -14,3 +14,11 @@ pub const default_ranges: CoefficientRanges = CoefficientRanges {
 }
 
 pub fn CoefficientRange.text(self) -> Text { "{@low} to {@high}" }
+
+// This reads the printed digits back, so a coefficient that the report shows on an end is inside,
+// whichever way it was rounded. One that isn't finite is in no range.
+pub fn CoefficientRange.holds(self, coefficient: F64) -> Bool {
+  printed(coefficient).to_float() is some(shown) and F64(@low) <= shown <= F64(@high)
+}
+
+pub fn printed(coefficient: F64) -> Text { coefficient.to_fixed(4) }
