@@ -13,6 +13,7 @@ None.
 6. Every test is in the report: either used, with its residual, or set aside, with the reason.
 7. The table, the lookup and the report in a folder always come from the same build.
 8. A build never destroys a file that no build wrote.
+9. No table is written from a coefficient that's outside its range.
 
 ## Other rules
 - The formulas are README.md's. They leave approach velocity and pier contraction inside the fitted
@@ -30,7 +31,11 @@ None.
   edited but still has those is replaced like any other.
 - The new files get default permissions, whatever the old ones had. A build that's killed may leave
   .partial-tree-of-NAME beside the folder, and the next one removes it.
-- A refused build writes nothing. If the fit failed, the message lists what became of each test.
+- A refused build writes nothing. Too few or disagreeing tests are named first, then each coefficient
+  that's out of range, then a falling discharge. The first two list what became of each test.
+- The coefficients' ranges judge the fit alone, and have no say in which tests are used. Their ends are
+  plain digits, so "1e0" and "0.400" are mistakes. The report's settings show both ranges, and a folder
+  whose report doesn't can still be looked up and replaced.
 - The heads and the openings each need at least two values, which rise and aren't negative. A range's
   step has to land on its end.
 - The trunnion is above the sill by less than the radius. No opening of the grid may be more than the

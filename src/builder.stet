@@ -1,6 +1,7 @@
 // Takes a gate and its tests to a checked rating table, or says why there can't be one.
 import ./fitting/fit { Fit }
 import ./fitting/measurement { Measurement }
+import ./fitting/ranges { OutOfRange }
 import ./hydraulics/checks { Findings }
 import ./hydraulics/flow { Model }
 import ./input/gate_file { Plan }
@@ -41,12 +42,22 @@ pub fn build(plan: Plan, measurements: [Measurement]) -> Built {
     }
   }
 
+  // A coefficient that's out of range is the reason given, whatever else is wrong with the fit.
+  claim if fit.fit(plan.gate, plan.band, plan.outlier_limit, measurements) returns fitted {
+    (fails OutOfRange) == not is_in_range(plan, fitted.model)
+  }
+
   // Nothing else refuses a build.
   claim if fit.fit(plan.gate, plan.band, plan.outlier_limit, measurements) returns fitted {
-    if is_sound(plan, fitted.model) and can_be_tabled(plan, fitted.model) { succeeds }
+    if is_in_range(plan, fitted.model)
+        and is_sound(plan, fitted.model)
+        and can_be_tabled(plan, fitted.model) {
+      succeeds
+    }
   }
 
   fitted = fit.fit(plan.gate, plan.band, plan.outlier_limit, measurements)
+  ranges.check(fitted, plan.coefficient_ranges)
   findings = checks.check(fitted.model, plan.heads.marks, plan.openings.marks)
   rows = plan.heads.marks.map(head => {
     plan.openings.marks.map(opening => cell(fitted.model, head, opening))

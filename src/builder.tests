@@ -1,4 +1,4 @@
-import ./fitting/ranges { default_ranges }
+import ./fitting/ranges { CoefficientRange, CoefficientRanges, default_ranges }
 import ./hydraulics/gate { Gate }
 import ./hydraulics/regime { default_band }
 import ./hydraulics/samples { sample_gate, sample_model }
@@ -43,7 +43,12 @@ test "coefficients that can't be joined give no table" {
 }
 
 test "a discharge too large to hold is refused" {
-  plan = plan_for(sample_gate, Axis([0, 1_000_000_000_000_000]), Axis([0, 1]))
+  wide = CoefficientRange { low: 0.01, high: 1_000_000_000 }
+  plan = Plan {
+    ..plan_for(sample_gate, Axis([0, 1_000_000_000_000_000]), Axis([0, 1])),
+    coefficient_ranges: CoefficientRanges { weir: wide, orifice: wide },
+  }
+
   expect build(plan, tests_of(sample_model(0.7e9, 0.98e9))) fails TooLarge { .. }
 }
 

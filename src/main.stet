@@ -5,6 +5,7 @@ import io
 import ./builder { Built }
 import ./fitting/fit
 import ./fitting/measurement { Measurement }
+import ./fitting/ranges
 import ./hydraulics/checks
 import ./input/fields { Mistake }
 import ./input/gate_file { Plan }
@@ -123,6 +124,7 @@ fn build_or_refuse(plan: Plan, measurements: [Measurement]) -> Built {
   builder.build(plan, measurements) catch failure {
     fail Failure.refused(match failure {
       fit.NoFit(no_fit) => refusals.no_fit(no_fit)
+      ranges.OutOfRange(found) => refusals.out_of_range(found)
       checks.Flaw(flaw) => refusals.flaw(flaw)
       rating.Fall(fall) => fall.message()
       builder.TooLarge(place) =>

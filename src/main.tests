@@ -154,6 +154,10 @@ test "a refused build exits with 1, says why, and leaves the earlier one alone" 
       """)
     expect build_with("B,field,2.000 m,3.000 m,526 m3/s").stderr
       .contains("no more than half of the free weir")
+
+    // These two orifice coefficients are outside the default range, which would be said first.
+    wide = text_of(example_gate) + "orifice coefficient range = 0.50 to 2.00\n"
+    write_file("gate.txt", wide)
     expect build_with("B,field,5.000 m,1.000 m,30 m3/s") == failure(1, """
       discharge would fall as the head rises, at a head of 0.300 m and an opening of 0.250 m
       The orifice coefficient is too small beside the free-weir one.
@@ -163,7 +167,7 @@ test "a refused build exits with 1, says why, and leaves the earlier one alone" 
       .contains("fall as the opening widens")
     expect read_file("rating/table.txt") == earlier
 
-    write_file("gate.txt", text_of(example_gate) + "transition band = 1.2 to 4")
+    write_file("gate.txt", wide + "transition band = 1.2 to 4")
     expect build_with("B,field,5.000 m,1.000 m,90 m3/s").exit_code == 0
   })
 }
@@ -219,6 +223,31 @@ test "a coefficient is judged to the four decimals that the report prints" with 
     outcome = build_from([weir, "F4,field,4.200 m,0.500 m,26.303 m3/s"], range)
     expect outcome.exit_code == 1
     expect outcome.stderr.starts_with("spillway: the orifice coefficient is 0.9801, outside")
+  })
+}
+
+test "too few or disagreeing tests are named before a coefficient's range" with scenarios {
+  with_tool(() => {
+    weir = "F1,field,1.250 m,3.000 m,929 m3/s"
+    expect build_from([weir]).stderr.starts_with("spillway: there's no usable orifice test")
+    expect build_from([
+      weir,
+      "A,field,4.200 m,0.500 m,943 m3/s",
+      "B,field,4.200 m,0.500 m,27 m3/s",
+    ]).stderr.starts_with("spillway: no more than half of the orifice")
+  })
+}
+
+test "a test whose own coefficient is out of range is still used" with scenarios {
+  with_tool(() => {
+    // The orifice coefficients are about 0.932 and 1.006, and their fit is 0.968.
+    rows: [Str] = [
+      "F1,field,1.250 m,3.000 m,26.3 m3/s",
+      "A,field,4.200 m,0.500 m,25 m3/s",
+      "B,field,4.200 m,0.500 m,27 m3/s",
+    ]
+    expect build_from(rows, "orifice coefficient range = 0.96 to 0.97").stdout
+      .ends_with("Tests: 3 used, 0 set aside.\n")
   })
 }
 

@@ -2,6 +2,9 @@
 // other as well as good ones do, so only the size of their coefficient gives them away.
 pub module
 
+import /src/hydraulics/regime { Regime }
+import ./fit { Fit, Outcome }
+
 pub type Bound = Decimal(2)
 
 // Both ends are inside the range.
@@ -11,6 +14,23 @@ pub data CoefficientRanges { weir: CoefficientRange, orifice: CoefficientRange }
 pub const default_ranges: CoefficientRanges = CoefficientRanges {
   weir: CoefficientRange { low: 0.40, high: 1.00 },
   orifice: CoefficientRange { low: 0.60, high: 1.40 },
+}
+
+// A regime whose fitted coefficient is outside its range.
+pub data Stray { regime: Regime, coefficient: F64, range: CoefficientRange }
+pub data OutOfRange { strays: List<Stray>, outcomes: List<Outcome> }
+
+pub fn check(fitted: Fit, allowed: CoefficientRanges) {
+  candidates = [
+    Stray { regime: :weir, coefficient: fitted.model.weir_coefficient, range: allowed.weir },
+    Stray {
+      regime: :orifice,
+      coefficient: fitted.model.orifice_coefficient,
+      range: allowed.orifice,
+    },
+  ]
+  strays = candidates.filter(candidate => not candidate.range.holds(candidate.coefficient))
+  if not strays.is_empty() { fail OutOfRange { strays, outcomes: fitted.outcomes } }
 }
 
 pub fn CoefficientRange.text(self) -> Text { "{@low} to {@high}" }

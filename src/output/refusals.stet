@@ -1,23 +1,38 @@
 // Tells the engineer why no table was built, and what to look at.
 pub module
 
-import /src/fitting/fit { NoFit }
+import /src/fitting/fit { NoFit, Outcome }
+import /src/fitting/ranges { OutOfRange }
 import /src/hydraulics/checks { Flaw }
 import /src/units/length
 import ./report
 
-// No report is written for a refused build, so this lists what became of each test.
 pub fn no_fit(failure: NoFit) -> Text {
-  var message = match failure.shortfall {
+  reason = match failure.shortfall {
     :no_tests => "there's no usable {failure.regime.label} test"
     :no_agreement =>
       "no more than half of the {failure.regime.label} tests are within the outlier limit"
   }
 
-  for outcome in failure.outcomes {
+  with_outcomes(reason, failure.outcomes)
+}
+
+pub fn out_of_range(failure: OutOfRange) -> Text {
+  reasons = failure.strays.map(stray => {
+    "the {stray.regime.label} coefficient is {ranges.printed(stray.coefficient)}, "
+      + "outside its range of {stray.range.text()}"
+  })
+
+  advice = "Check the units, the model scales and the gate's width."
+  with_outcomes("{reasons.join("\n")}\n{advice}", failure.outcomes)
+}
+
+// No report is written for a refused build, so this lists what became of each test.
+fn with_outcomes(take message: Text, outcomes: [Outcome]) -> Text {
+  for outcome in outcomes {
     status = match outcome.verdict {
       :used(coefficient) =>
-        "{outcome.regime.label}, with a coefficient of {coefficient.to_fixed(4)}"
+        "{outcome.regime.label}, with a coefficient of {ranges.printed(coefficient)}"
       :set_aside(reason) => "set aside, because {report.explain(reason)}"
     }
 

@@ -72,7 +72,7 @@ fn coefficient_row(fitted: Fit, regime: Regime, coefficient: F64) -> List<Text> 
   rms = (squares / F64(used.size)).sqrt()
   [
     regime.label,
-    coefficient.to_fixed(4),
+    ranges.printed(coefficient),
     "{used.size}",
     "{(100.0 * rms).to_fixed(2)}%",
     "{length.text(lowest)} to {length.text(highest)}",
