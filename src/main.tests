@@ -134,6 +134,39 @@ test "a mistake in a file exits with 2, and names its place" with scenarios {
   })
 }
 
+test "ditto marks on two rows are refused, and don't swallow the tests between" with scenarios {
+  with_tool(() => {
+    write_file(
+      "tests.csv",
+      """
+        id,source,head,opening,discharge,notes
+        F1,field,1.250 m,3.000 m,26.3 m3/s,current meter
+        F2,field,2.480 m,4.000 m,71.6 m3/s,"
+        F3,field,3.610 m,5.000 m,128.3 m3/s,ADCP
+        F4,field,4.200 m,0.500 m,26.7 m3/s,"
+        F5,field,5.870 m,1.000 m,60.1 m3/s,ADCP
+        """,
+    )
+    expect run_command(build_example)
+      == failure(2, "tests.csv:3: a quoted cell isn't closed, and each test must be on one line")
+    expect read_file("rating/report.txt") is none
+  })
+}
+
+test "quoted commas and doubled quotes within a line are read" with scenarios {
+  with_tool(() => {
+    write_file(
+      "tests.csv",
+      [
+        "id,source,head,opening,discharge,notes",
+        `F1,field,1.250 m,3.000 m,26.3 m3/s,"calm, by a 6"" meter"`,
+        `F4,field,4.200 m,0.500 m,26.7 m3/s,""""`,
+      ].join("\n"),
+    )
+    expect run_command(build_example) == CommandResult { stdout: two_used }
+  })
+}
+
 // Builds from one free-weir test and one more row.
 fn build_with(row: Str) -> CommandResult {
   write_file(
