@@ -47,6 +47,69 @@ test "other columns never change which tests are read" (others: [Other]) {
   expect parse(writer.take_text()) == parse(plain)
 }
 
+// What a person may type in a cell of notes, and whether its quotes are closed.
+table Note      | typed: Str      | is_closed: Bool {
+  empty         | ""              | true
+  plain         | "ADCP"          | true
+  quoted_comma  | `"wet, windy"`  | true
+  doubled_quote | `"a 6"" meter"` | true
+  quoted_ditto  | `""""`          | true
+  ditto         | `"`             | false
+  left_open     | `"wet, windy`   | false
+  doubled_open  | `"a 6"" meter`  | false
+}
+
+// A line of a sheet. An empty row is bare commas, and a blank line has nothing at all.
+type Line = test_row(Note) | empty_row | blank
+
+const one_line = "a quoted cell isn't closed, and each test must be on one line"
+
+test "each line that's filled in is one test, or the first open quote is named" (
+  title: Note?,
+  lines: [Line],
+  place: u8,
+  is_crlf: Bool,
+) {
+  at = Int(place) % 6
+  var names: List<Text> = ["id", "source", "head", "opening", "discharge"]
+  names.insert(at, title?.typed else "notes")
+  var sheet: List<Text> = [names.join(",")], ids = List<Text>(), open_lines = List<Int>()
+  if title?.is_closed == false { open_lines.push(1) }
+
+  for line in lines {
+    number = sheet.size + 1
+    match line {
+      :blank => sheet.push("")
+      :empty_row => sheet.push(",,,,,")
+      :test_row(note) => {
+        var cells: List<Text> = ["F{number}", "field", "5.000 m", "1.000 m", "56 m3/s"]
+        cells.insert(at, note.typed)
+        sheet.push(cells.join(","))
+        ids.push("F{number}")
+        if not note.is_closed { open_lines.push(number) }
+      }
+    }
+  }
+
+  text = sheet.join(if is_crlf { "\r\n" } else { "\n" })
+  if open_lines.first() is some(first) {
+    expect mistake_in(text) == "{first}: {one_line}"
+  } else {
+    expect parse(text).map(found => found.id) == ids
+  }
+}
+
+test "no quote hides a line, whichever cells have one and however the lines end" {
+  var text = "id,source,head,opening,discharge,notes\n"
+  for id in ["F1", "F2", "F3"] {
+    text.add("{id},field,5.000 m,1.000 m,56 m3/s,{each("", `"`, `"a`, `a"`, `"a"`)}")
+    text.add(each("\n", "\r\n", "\r"))
+  }
+
+  found = parse(text) catch _ { return }
+  expect found.map(measurement => measurement.id) == ["F1", "F2", "F3"]
+}
+
 test "a column that's read can't be given twice" {
   again = each("id", "source", "head", "opening", "discharge", "Head", " head ")
   expect mistake_in("{again},{header}").starts_with("1: two columns have the same name")
