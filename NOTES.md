@@ -14,6 +14,8 @@ None.
 7. The table, the lookup and the report in a folder always come from the same build.
 8. A build never destroys a file that no build wrote.
 9. No table is written from a coefficient that's outside its range.
+10. When a build succeeds, each line after the test file's header that has a cell filled in is one
+    test in the report.
 
 ## Other rules
 - The formulas are README.md's. They leave approach velocity and pier contraction inside the fitted
@@ -48,8 +50,8 @@ None.
 - Field and model tests have the same weight. A model's scale is a whole number.
 - A test that's set aside still has its residual, unless its opening is impossible.
 - A test row that can't be read, or that repeats an id, stops the build. Other columns are ignored,
-  even if their names repeat. A quoted cell may span lines, so lone `"` ditto marks on two rows make
-  those rows one test.
+  even if their names repeat. The first line that has a mistake is the one that's named.
+- A lone CR inside a quoted cell counts as a line break, so it's a mistake too.
 - In the gate file, a line that starts with # is a comment. An unknown or repeated setting is a mistake.
 - The table's discharges are rounded to the nearest 0.001 m3/s. A lookup rounds after each of its two
   interpolations.

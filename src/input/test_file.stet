@@ -21,20 +21,57 @@ pub fn parse(text: Str) -> List<Measurement> {
 // A row's cells, with the header's name for each.
 data Row { line: Int, names: [Text], cells: [Text] }
 
-// This doesn't use `csv.named_reader`, which refuses a repeated name even if it's never read.
+// Reads a row from each line that isn't empty. CSV lets a quoted cell run over several lines, but a
+// ditto mark can't be told from a quote, and two of them would swallow the tests between.
+type Sheet { lines: List<Str>, reader: csv.LineReader, line: Size = 0 }
+
+// This doesn't use `csv.named_line_reader`, which refuses a repeated name even if it's never read.
+fn Sheet.new(text: Str) -> Sheet {
+  var reader = csv.line_reader(',')
+  reader.max_row_bytes = Size.largest()
+  Sheet { lines: text.lines(), reader }
+}
+
+// Moves to the next row, or returns false if there's none.
+fn Sheet.next(edit self) -> Bool {
+  while @line < @lines.size {
+    found = @reader.add_line(@lines[@line])
+    @line += 1
+
+    // A lone CR gets into a cell only between quotes, and an editor may show it as a line's end.
+    is_open = match found {
+      :invalid(kind) => fail csv.ParseError { line: @line, kind }
+      :need_input => @reader.is_mid_row()
+      :row => @reader.row.any(cell => cell.has('\r'))
+    }
+
+    if is_open {
+      fail Mistake {
+        line: @line,
+        message: "a quoted cell isn't closed, and each test must be on one line",
+      }
+    }
+
+    if found is :row { return true }
+  }
+
+  false
+}
+
 fn read_rows(text: Str) -> List<Measurement> {
-  var reader = csv.reader(text, ',')
-  names = read_header(edit reader)
+  var sheet = Sheet(text)
+  names = read_header(edit sheet)
   var measurements = List<Measurement>(), line_of_id = Map<Text, Int>()
-  while reader.next() {
-    if reader.row.size != names.size {
-      fail csv.ParseError { line: reader.line, kind: :wrong_cell_count }
+  while sheet.next() {
+    cells = sheet.reader.row
+    if cells.size != names.size {
+      fail csv.ParseError { line: sheet.line, kind: :wrong_cell_count }
     }
 
     // A spreadsheet writes an empty row as bare commas.
-    if reader.row.all(text_in_cell => text_in_cell.is_blank()) { continue }
+    if cells.all(text_in_cell => text_in_cell.is_blank()) { continue }
 
-    row = Row { line: reader.line, names, cells: reader.row }
+    row = Row { line: sheet.line, names, cells }
     id = row.cell("id")
     if line_of_id.get(id.text) is some(line) { fail id.mistake("was already used on line {line}") }
     line_of_id[id.text] = id.line
@@ -44,8 +81,8 @@ fn read_rows(text: Str) -> List<Measurement> {
   measurements
 }
 
-fn read_header(edit reader: csv.Reader) -> List<Text> {
-  names = if reader.next() { reader.row.map(name => name.trim().lower_ascii()) } else { [] }
+fn read_header(edit sheet: Sheet) -> List<Text> {
+  names = if sheet.next() { sheet.reader.row.map(name => name.trim().lower_ascii()) } else { [] }
   for column in columns {
     count = names.count(name => name == column)
     if count == 0 {
@@ -53,7 +90,7 @@ fn read_header(edit reader: csv.Reader) -> List<Text> {
     }
 
     if count > 1 {
-      fail Mistake { line: reader.line, message: "two columns have the same name, {column}" }
+      fail Mistake { line: sheet.line, message: "two columns have the same name, {column}" }
     }
   }
 

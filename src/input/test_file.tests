@@ -1,4 +1,5 @@
 const header = "id,source,head,opening,discharge\n"
+const one_line = "a quoted cell isn't closed, and each test must be on one line"
 
 fn mistake_in(text: Str) -> Text {
   _ = parse(text) catch mistake { return "{mistake.line else 0}: {mistake.message}" }
@@ -44,7 +45,12 @@ test "other columns never change which tests are read" (others: [Other]) {
 
   var writer = csv.Writer.for_programs(',')
   for row in rows { writer.write_row(row) }
-  expect parse(writer.take_text()) == parse(plain)
+  text = writer.take_text()
+  if others.any(other => other.words.has('\n') or other.words.has('\r')) {
+    expect mistake_in(text) == "2: {one_line}"
+  } else {
+    expect parse(text) == parse(plain)
+  }
 }
 
 // What a person may type in a cell of notes, and whether its quotes are closed.
@@ -61,8 +67,6 @@ table Note      | typed: Str      | is_closed: Bool {
 
 // A line of a sheet. An empty row is bare commas, and a blank line has nothing at all.
 type Line = test_row(Note) | empty_row | blank
-
-const one_line = "a quoted cell isn't closed, and each test must be on one line"
 
 test "each line that's filled in is one test, or the first open quote is named" (
   title: Note?,
@@ -126,10 +130,19 @@ test "a mistake is reported with its line" {
     ("F2,field,5.000 m,,56 m3/s", "3: opening: "),
     ("F2,field,5.000 m,1.000 m,56", "3: discharge: expected"),
     ("F2,field,5.000 m,1.000 m,NaN m3/s", "3: discharge: expected"),
+    (`F"2,field,5.000 m,1.000 m,56 m3/s`, "3: an unquoted cell contains a quote"),
+    (`"F"2,field,5.000 m,1.000 m,56 m3/s`, "3: there's text after a cell's closing quote"),
+    ("F2,field,5.000 m\r1.000 m,56 m3/s", "3: a CR isn't followed by an LF"),
+    ("F2,lab,5.000 m,1.000 m,56 m3/s\n\"", "3: source: expected"),
     ("F2,field,5.000 m", "3: a row has a different number of cells"),
     ("F2,field,5.000 m,1.000 m,56 m3/s,", "3: a row has a different number of cells"),
   )
   expect mistake_in(header + "F1,field,5.000 m,1.000 m,56 m3/s\n" + row).starts_with(expected)
+}
+
+test "a line may be of any length" {
+  notes = "x".repeat(2_000_000)
+  expect parse("notes,{header}\"{notes}\",F1,field,5.000 m,1.000 m,56 m3/s").size == 1
 }
 
 expect mistake_in("id,source,head,opening\n") == "0: the header has no column named discharge"
