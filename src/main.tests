@@ -134,6 +134,15 @@ test "a mistake in a file exits with 2, and names its place" with scenarios {
   })
 }
 
+test "a grid of more than 5000000 cells exits with 2, and gives both counts" with scenarios {
+  with_tool(() => {
+    gate = text_of(example_gate).replace("8.000 m step 0.500 m", "625.000 m step 0.001 m")
+    write_file("gate.txt", gate)
+    expect run_command(build_example)
+      == failure(2, "gate.txt: 625001 heads by 8 openings is more than the limit of 5000000 cells")
+  })
+}
+
 test "ditto marks on two rows are refused, and don't swallow the tests between" with scenarios {
   with_tool(() => {
     write_file(

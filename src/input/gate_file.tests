@@ -104,6 +104,11 @@ test "a mistyped range of openings is refused, and doesn't run out of memory" {
     .starts_with("7: openings: the lip can't rise above 16.000 m")
 }
 
+test "a mistyped last head is refused" {
+  expect mistake_after("1.000 m step 0.500 m", "80000.000 m step 0.001 m")
+    == "0: 80000001 heads by 3 openings is more than the limit of 5000000 cells"
+}
+
 // No machine can hold a range that has a value for each of this many millimetres.
 type VastEnd = Int where 50_000_000_000_000 <= it <= 250_000_000_000_000
 
