@@ -42,6 +42,10 @@ data Range { first: Length, last: Length, step: Length }
 data Outline { ranges: List<Range>, last: Length }
 
 pub fn parse(text: Str) -> Plan {
+  claim if succeeds {
+    result.heads.marks.size * result.openings.marks.size <= 5_000_000
+  }
+
   settings = read_settings(text)
   geometry = read_gate(settings)
   name: Text? = if settings.fields.get(:gate_name) is some(field) { field.label() } else { none }

@@ -131,6 +131,50 @@ test "a mistake anywhere is reported, however long a range is" (end: VastEnd) {
   expect mistake_in(file).starts_with(expected)
 }
 
+// The sample's settings with this grid, on a gate that can open as far as any length.
+fn with_grid(heads: Str, openings: Str) -> Text {
+  """
+    sill elevation = -2.400 m
+    width = 9.000 m
+    radius = 9223372036854775.807 m
+    trunnion height = 6.000 m
+    heads = {heads}
+    openings = {openings}
+    """
+}
+
+// An axis of this many values, as a single length and then a range.
+fn axis_of(count: Int) -> Text {
+  "0.000 m, 0.001 m to {length.millimetres(count - 1)} m step 0.001 m"
+}
+
+fn too_large(heads: i128, openings: i128) -> Text {
+  "0: {heads} heads by {openings} openings is more than the limit of 5000000 cells"
+}
+
+type Count = Int where 2 <= it <= 2_500_000
+
+test "a grid may have 5000000 cells, and not a row or a column more" (drawn: Count) {
+  count = each(drawn, 2000)
+  most = 5_000_000 / count
+  plan = parse(with_grid(axis_of(count), axis_of(most)))
+  expect plan.heads.marks.size == count and plan.openings.marks.size == most
+  expect mistake_in(with_grid(axis_of(count), axis_of(most + 1))) == too_large(count, most + 1)
+  expect mistake_in(with_grid(axis_of(most + 1), axis_of(count))) == too_large(most + 1, count)
+}
+
+type VastCount = Int where it >= 50_000_000_000_000
+
+test "a grid that no machine could hold is refused with its counts" (vast: VastCount) {
+  (heads, openings) = each((vast, 2), (2, vast), (vast, vast))
+  expect mistake_in(with_grid(axis_of(heads), axis_of(openings))) == too_large(heads, openings)
+}
+
+test "the largest grid that can be written is refused with its counts" {
+  all = "0.000 m to 9223372036854775.807 m step 0.001 m"
+  expect mistake_in(with_grid(all, all)) == too_large(9223372036854775808, 9223372036854775808)
+}
+
 type Few = Int where 0 <= it <= 3
 
 // A range, in millimetres. One with no steps is written as a single length.
