@@ -40,6 +40,8 @@ None.
   whose report doesn't can still be looked up and replaced.
 - The heads and the openings each need at least two values, which rise and aren't negative. A range's
   step has to land on its end.
+- A grid that's too large is a mistake in the gate file, named after any other there. The message gives
+  both counts and the limit.
 - The trunnion is above the sill by less than the radius. No opening of the grid may be more than the
   two added together, and a test with such an opening is set aside.
 - The band starts at 1.00 or more. A point exactly on its edge is free-weir or orifice flow.

@@ -9,6 +9,9 @@ import /src/lookup/axis { Axis }
 import /src/units/length { Length }
 import ./fields { Field, Mistake }
 
+// A grid has a cell for each head at each opening.
+const max_cells = 5_000_000
+
 pub data Plan {
   name: Text?,
   gate: Gate,
@@ -68,7 +71,8 @@ pub fn parse(text: Str) -> Plan {
     orifice: read_coefficient_range(settings, :orifice_range) else default_ranges.orifice,
   }
 
-  // The axes are made last, since a mistyped range can have more values than fit in memory.
+  // This comes before the axes are made, since a mistyped range may not fit in memory.
+  check_size(heads.count(), openings.count())
   Plan {
     name,
     gate: geometry,
@@ -77,6 +81,15 @@ pub fn parse(text: Str) -> Plan {
     band,
     outlier_limit,
     coefficient_ranges,
+  }
+}
+
+fn check_size(heads: i128, openings: i128) {
+  if heads * openings > max_cells {
+    fail Mistake {
+      line: none,
+      message: "{heads} heads by {openings} openings is more than the limit of {max_cells} cells",
+    }
   }
 }
 
@@ -183,20 +196,23 @@ fn read_range(field: Field) -> Range {
     fail field.mistake("steps of {length.text(step)} don't land on {length.text(last)}")
   }
 
-  range = Range { first, last, step }
-  if range.steps() >= Size.max_items() {
-    fail field.mistake("the range has too many values to hold")
-  }
-
-  range
+  Range { first, last, step }
 }
 
 fn Range.steps(self) -> Int { (@last - @first).units / @step.units }
 
+// An axis can have every length from zero up, which is one more than an Int can count.
+fn Outline.count(self) -> i128 { @ranges.sum(range => i128(range.steps()) + 1) }
+
 fn Outline.to_axis(self) -> Axis {
-  marks = @ranges.flat_map(range => {
-    List.filled_by(range.steps() + 1, index => range.first + range.step * index)
-  })
+  claim if @count() returns count { result.marks.size == count }
+
+  var marks = List<Length>()
+  for at, range in @ranges {
+    invariant marks.size == @ranges[..at].sum(done => i128(done.steps()) + 1)
+
+    marks.append(List.filled_by(range.steps() + 1, index => range.first + range.step * index))
+  }
 
   Axis(marks) catch _ { panic("the ranges' ends were checked") }
 }

@@ -86,7 +86,7 @@ test "a mistake is reported with its line" {
     (
       "1.000 m step 0.500 m",
       "9223372036854775.807 m step 0.001 m",
-      "6: heads: the range has too many",
+      "0: 9223372036854775808 heads by 3 openings is more than the limit",
     ),
     ("0.000 m to 1.000 m step 0.500 m", "1.000 m", "6: heads: needs at least two values"),
     ("0.100 m", "1.000 m", "7: openings: must rise"),
