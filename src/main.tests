@@ -397,6 +397,19 @@ test "someone's own report.txt isn't taken for an earlier build" with scenarios 
   })
 }
 
+test "someone's own lookup.csv isn't taken for a build's, though it mentions m3/s" with scenarios {
+  with_tool(() => {
+    own = each(
+      "head,level,discharge\nm3/s at ",
+      "head,level,notes\n2.000 m,214.400 m,55 m3/s at the bridge\n",
+      "head,level,m3/s at the bridge\n2.000 m,214.400 m,55\n",
+    )
+    write_file("rating/lookup.csv", own)
+    expect run_command(build_example).exit_code == 3
+    expect read_file("rating/lookup.csv") == own
+  })
+}
+
 test "a build never replaces its own input, whatever it's called" with scenarios {
   with_tool(() => {
     // This begins as a lookup does, and has a lookup's phrase.
