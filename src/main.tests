@@ -414,9 +414,9 @@ test "a build never replaces its own input, whatever it's called" with scenarios
   with_tool(() => {
     // This begins as a lookup does, and has a lookup's phrase.
     tests = """
-      head,level,opening,discharge,id,source,notes
-      2.000 m,,3.000 m,52.6 m3/s,A,field,
-      5.000 m,,1.000 m,56 m3/s,B,field,55 m3/s at the bridge
+      head,level,m3/s at 1.000 m,m3/s at 2.000 m,opening,discharge,id,source
+      2.000 m,,,,3.000 m,52.6 m3/s,A,field
+      5.000 m,,,,1.000 m,56 m3/s,B,field
       """
     path = "rating/" + each("table.txt", "lookup.csv", "report.txt", "tests.csv", "old/tests.csv")
     write_file(path, tests)

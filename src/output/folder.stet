@@ -12,10 +12,10 @@ pub data Occupied { name: Text }
 
 // Each file that a build writes begins with its `title` and contains its `phrase`. People use these
 // names and titles too, so it takes all three to tell a build's file from theirs.
-table Output    | file_name: Str | title: Str      | phrase: Str {
-  printed_table | "table.txt"    | "Rating table"  | "Discharge in m3/s, with a column for each gate"
-  lookup        | "lookup.csv"   | "head,level,"   | "m3/s at "
-  report        | "report.txt"   | "Rating report" | "A residual is the measured discharge less"
+table Output    | file_name: Str | title: Str            | phrase: Str {
+  printed_table | "table.txt"    | "Rating table"        | "Discharge in m3/s, with a column for each gate"
+  lookup        | "lookup.csv"   | "head,level,m3/s at " | " m,m3/s at "
+  report        | "report.txt"   | "Rating report"       | "A residual is the measured discharge less"
 }
 
 // The new folder takes the old one's place in one step, so an operator never finds one build's
