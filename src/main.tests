@@ -410,6 +410,18 @@ test "someone's own lookup.csv isn't taken for a build's, though it mentions m3/
   })
 }
 
+test "someone's own document isn't taken for a build's, though it quotes one" with scenarios {
+  with_tool(() => {
+    (path, own) = each(
+      ("rating/table.txt", "Rating table\nDischarge in m3/s, with a column for each gate"),
+      ("rating/report.txt", "Rating report\nA residual is the measured discharge less the rated."),
+    )
+    write_file(path, own)
+    expect run_command(build_example).exit_code == 3
+    expect read_file(path) == own
+  })
+}
+
 test "a build never replaces its own input, whatever it's called" with scenarios {
   with_tool(() => {
     // This begins as a lookup does, and has a lookup's phrase.
