@@ -29,9 +29,8 @@ None.
   write it.
 - A build replaces its `--out` folder whole. It refuses one that is a link, or that holds an input or
   anything but a build's three files. The folder above it must exist.
-- A build's file is known by its name, its first words and a fixed phrase in it. One that has been
-  edited but still has those is replaced like any other. A lookup's are those of its header, so
-  someone's own lookup.csv isn't taken for one just because it mentions m3/s.
+- A build's file is known by its name, its first words and its fixed headings and phrases, so quoting
+  one of them isn't enough. One that has been edited but still has them all is replaced like any other.
 - The new files get default permissions, whatever the old ones had. A build that's killed may leave
   .partial-tree-of-NAME beside the folder, and the next one removes it.
 - A refused build writes nothing. Too few or disagreeing tests are named first, then each coefficient

@@ -10,12 +10,19 @@ pub data Documents { printed_table: Text, lookup: Text, report: Text }
 // The folder holds something that no build wrote, which replacing it would destroy.
 pub data Occupied { name: Text }
 
-// Each file that a build writes begins with its `title` and contains its `phrase`. People use these
-// names and titles too, so it takes all three to tell a build's file from theirs.
-table Output    | file_name: Str | title: Str            | phrase: Str {
-  printed_table | "table.txt"    | "Rating table"        | "Discharge in m3/s, with a column for each gate"
-  lookup        | "lookup.csv"   | "head,level,m3/s at " | " m,m3/s at "
-  report        | "report.txt"   | "Rating report"       | "A residual is the measured discharge less"
+// Each file that a build writes begins with its `title` and contains all of its `phrases`. People
+// use these names and titles too, and may quote a phrase, so it takes them all to tell a build's
+// file from theirs. Earlier versions' files have to pass as well.
+table Output    | file_name: Str | title: Str {
+  printed_table | "table.txt"    | "Rating table"
+  lookup        | "lookup.csv"   | "head,level,m3/s at "
+  report        | "report.txt"   | "Rating report"
+}
+
+table phrases(output: Output) -> [Str] {
+  :printed_table => ["Discharge in m3/s, with a column for each gate", "w free weir", "Level", "Head"]
+  :lookup        => [" m,m3/s at "]
+  :report        => ["SETTINGS", "COEFFICIENTS", "A residual is the measured discharge less", "SET ASIDE"]
 }
 
 // The new folder takes the old one's place in one step, so an operator never finds one build's
@@ -64,5 +71,5 @@ pub fn holds(folder: Path, file: Path) -> Bool {
 fn is_from_a_build(folder: Path, name: Str) -> Bool {
   output = Output.all.first_where(known => known.file_name == name) else return false
   contents = io.read("{folder}/{name}")
-  contents.starts_with(output.title) and contents.contains(output.phrase)
+  contents.starts_with(output.title) and phrases(output).all(phrase => contents.contains(phrase))
 }
