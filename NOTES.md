@@ -16,6 +16,9 @@ None.
 9. No table is written from a coefficient that's outside its range.
 10. When a build succeeds, each line after the test file's header that has a cell filled in is one
     test in the report.
+11. A release's total is never above the order, and is the sum of what `lookup` gives at the printed
+    openings.
+12. With all else the same, a larger order never sets any gate lower.
 
 ## Other rules
 - The formulas are README.md's. They leave approach velocity and pier contraction inside the fitted
@@ -62,3 +65,12 @@ None.
 - A lookup.csv that was edited, or cut off at the end of a row, is accepted if it still keeps a table's
   rules.
 - The table may go beyond the heads that were tested. The report gives their range for each regime.
+- `release --head` with sills that differ is a mistake, with 2.
+- An order may have leading zeros, and needs a digit on each side of a decimal point. Neither it nor a
+  total has a limit, so an order of any size that the gates can't meet is refused with 1.
+- A step and a held opening are written like any other length. A negative held opening is outside the
+  table, and not a mistake.
+- A release's last line gives the opening that the step would have reached. That can be more than one
+  step above the printed opening, if the settings between them gain nothing.
+- A lookup file that's named twice in the same way is read once, so its gates have the same table.
+- If an option other than `--hold` is repeated, the last one counts.
