@@ -5,6 +5,7 @@ folder src/units trusted
 folder src/hydraulics trusted
 folder src/fitting trusted
 folder src/lookup trusted
+folder src/release trusted
 folder src/input trusted
 folder src/output trusted
 
