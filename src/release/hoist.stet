@@ -34,7 +34,12 @@ internal fn Gate.travel(self, step: Step) -> Travel? {
 }
 
 // A gate whose table covers its head and all of its travel.
-internal type Hoist { rating: Frozen<Rating>, head: Length, step: Step, travel: Travel }
+internal type Hoist {
+  rating: Frozen<Rating>,
+  pub readonly head: Length,
+  step: Step,
+  travel: Travel,
+}
 
 internal fn Hoist.new(gate: Gate, step: Step) -> Hoist {
   travel = gate.travel(step) else panic("a gate that has no setting was refused earlier")
