@@ -9,7 +9,7 @@ import ./fitting/ranges
 import ./hydraulics/checks
 import ./input/fields { Mistake }
 import ./input/gate_file { Plan }
-import ./input/lookup_file
+import ./input/lookup_file { Lookup }
 import ./input/test_file
 import ./lookup/interpolation
 import ./lookup/rating
@@ -18,8 +18,12 @@ import ./output/folder { Documents }
 import ./output/lookup_csv
 import ./output/printed_table
 import ./output/refusals
+import ./output/release_answer
 import ./output/report
+import ./release/allocation
+import ./release/hoist { Gate, Step }
 import ./units/length { Length }
+import ./units/total
 
 // Nothing is written but a build's folder, and only once the build has passed its checks.
 claim never uses files except [files.read, folder.save]
@@ -31,6 +35,10 @@ data Options { command: Command }
 type Command =
   | build(gate: cli.File, tests: cli.File, BuildOptions)  // write a table, a lookup and a report
   | lookup(file: cli.File, Reading)  // print the discharge for a reading, from a build's lookup.csv
+  // set the gates for an ordered discharge, from a lookup for each
+  | release(files: GateFiles, Order)
+
+type GateFiles = List<cli.File> where it.size > 0
 
 data BuildOptions {
   out: cli.File,  // the folder to create, or an earlier build's to replace
@@ -42,11 +50,25 @@ data Reading {
   opening: Text,  // the lip's height above the sill
 }
 
+data Order {
+  head: Text?,             // the reservoir's height above the sills, if they're all the same
+  level: Text?,            // the reservoir's elevation, in place of --head
+  discharge: Text,         // the total to release, such as "120 m3/s"
+  step: Text = "0.001 m",  // how far a hoist moves at a time
+}
+
 Options is cli.Cli { command as "COMMAND" }
 BuildOptions is cli.Cli { out as "--out FOLDER" }
 
 Reading is cli.Cli {
   head as "--head LENGTH", level as "--level LENGTH", opening as "--opening LENGTH"
+}
+
+Order is cli.Cli {
+  head as "--head LENGTH",
+  level as "--level LENGTH",
+  discharge as "--discharge DISCHARGE",
+  step as "--step LENGTH"
 }
 
 // The ways that a run can fail. Each one holds the message for the user.
@@ -74,6 +96,7 @@ fn run(command: Command) {
   match command {
     :build(gate, tests, options) => build(gate, tests, options.out)
     :lookup(file, reading) => look_up(file, reading)
+    :release(files, order) => release(files, order)
   }
 }
 
@@ -179,11 +202,8 @@ fn look_up(file: cli.File, reading: Reading) {
   claim if succeeds { answer.found called }
 
   opening = read_length("--opening", reading.opening)
-  lookup = lookup_file.parse(read_text(file.path())) catch Mistake(e) {
-    fail bad_file(file.text(), e)
-  }
-
-  if read_head(reading, lookup.sill_elevation) is some(head)
+  lookup = read_lookup(file)
+  if read_head(reading.head, reading.level, lookup.sill_elevation) is some(head)
       and interpolation.look_up(lookup.rating, head, opening) is some(found) {
     Console.print(answer.found(lookup.rating, head, opening, found).trim_end())
   } else {
@@ -191,16 +211,76 @@ fn look_up(file: cli.File, reading: Reading) {
   }
 }
 
-// Returns none for a level so far from the sill that no table could cover it.
-fn read_head(reading: Reading, sill_elevation: Length) -> Length? {
-  claim succeeds == (head_asked(reading, sill_elevation) is not none)
-  claim if succeeds {
-    every head: Length {
-      (result == head) == (head_asked(reading, sill_elevation) == head.units)
+fn release(files: GateFiles, order: Order) {
+  ordered = total.parse(order.discharge)
+    else fail Failure.bad_input("--discharge: {total.complaint(order.discharge)}")
+  step = Step.of(read_length("--step", order.step))
+    else fail Failure.bad_input("--step: must be above zero")
+  lookups = read_lookups(files)
+  gates = lookups.map(lookup => {
+    head = read_head(order.head, order.level, lookup.sill_elevation)
+    Gate { rating: lookup.rating, head, held: none }
+  })
+
+  first_sill = lookups[0].sill_elevation
+  if order.head is not none and lookups.any(lookup => lookup.sill_elevation != first_sill) {
+    fail Failure.bad_input("the gates' sills differ, so use --level in place of --head")
+  }
+
+  made = allocation.allocate(gates, step, ordered) catch failure {
+    fail match failure {
+      allocation.NoSetting(found) => Failure.bad_input(
+        release_answer.no_setting(
+          found,
+          files[found.gate].text(),
+          gates[found.gate].rating.value,
+          step,
+        )
+      )
+      allocation.Outside(found) => {
+        lookup = lookups[found.gate]
+        name = files[found.gate].text()
+        Failure.refused(
+          release_answer.outside(found, name, lookup.sill_elevation, lookup.rating.value)
+        )
+      }
+      allocation.OutOfReach(reach) => Failure.refused(release_answer.out_of_reach(reach, ordered))
     }
   }
 
-  match (reading.head, reading.level) {
+  level = first_sill + made.positions[0].head
+  Console.print(release_answer.text(made, ordered, level).trim_end())
+}
+
+data SharedLookup { sill_elevation: Length, rating: Frozen<rating.Rating> }
+
+// A repeated file is read once, since it may be large, or a pipe.
+fn read_lookups(files: [cli.File]) -> List<SharedLookup> {
+  var by_name = Map<Text, SharedLookup>(), lookups = List<SharedLookup>()
+  for file in files {
+    lookups.push(by_name.get_or_insert_by(file.text(), () => {
+      Lookup { sill_elevation, rating: table_read } = read_lookup(file)
+      SharedLookup { sill_elevation, rating: Frozen.of(table_read) }
+    }))
+  }
+
+  lookups
+}
+
+fn read_lookup(file: cli.File) -> Lookup {
+  lookup_file.parse(read_text(file.path())) catch Mistake(e) { fail bad_file(file.text(), e) }
+}
+
+// Returns none for a level so far from the sill that no table could cover it.
+fn read_head(head_text: Text?, level_text: Text?, sill_elevation: Length) -> Length? {
+  claim succeeds == (head_asked(head_text, level_text, sill_elevation) is not none)
+  claim if succeeds {
+    every head: Length {
+      (result == head) == (head_asked(head_text, level_text, sill_elevation) == head.units)
+    }
+  }
+
+  match (head_text, level_text) {
     (some(head), none) => read_length("--head", head)
     (none, some(level)) => read_length("--level", level).checked_sub(sill_elevation)
     else => fail Failure.bad_input("give either --head or --level")
@@ -208,14 +288,15 @@ fn read_head(reading: Reading, sill_elevation: Length) -> Length? {
 }
 
 spec fn asks_for(reading: Reading, sill_elevation: Length, head: Length, opening: Length) -> Bool {
-  head_asked(reading, sill_elevation) == head.units and length.parse(reading.opening) == opening
+  head_asked(reading.head, reading.level, sill_elevation) == head.units
+    and length.parse(reading.opening) == opening
 }
 
 // The reservoir's height above the sill in millimetres, if it's given in just one way.
-spec fn head_asked(reading: Reading, sill_elevation: Length) -> Int? {
-  if reading.level is none { return length.parse(try reading.head)?.units }
-  if reading.head is not none { return none }
-  level = try length.parse(try reading.level)
+spec fn head_asked(head_text: Text?, level_text: Text?, sill_elevation: Length) -> Int? {
+  if level_text is none { return length.parse(try head_text)?.units }
+  if head_text is not none { return none }
+  level = try length.parse(try level_text)
   level.units - sill_elevation.units
 }
 

@@ -562,6 +562,176 @@ test "a lookup with a bad reading or an edited file exits with 2" with scenarios
   })
 }
 
+// Runs a test's commands on a machine that has three lookups. a.csv is the example's, b.csv has a
+// higher sill, and c.csv doesn't reach down to a shut gate.
+fn with_gates(scene: fn()) {
+  with_tool(() => {
+    _ = run_command(build_example)
+    write_file("a.csv", read_file("rating/lookup.csv") else panic("the build wrote it"))
+    write_file(
+      "b.csv",
+      """
+        head,level,m3/s at 0.000 m,m3/s at 0.250 m,m3/s at 0.500 m,m3/s at 1.000 m,m3/s at 2.000 m
+        0.000 m,215.650 m,0.000,0.000,0.000,0.000,0.000
+        0.500 m,216.150 m,0.000,4.262,6.576,6.576,6.576
+        1.000 m,216.650 m,0.000,6.326,11.960,18.600,18.600
+        1.500 m,217.150 m,0.000,7.866,15.131,28.003,34.170
+        """,
+    )
+    write_file(
+      "c.csv",
+      """
+        head,level,m3/s at 0.250 m,m3/s at 0.500 m,m3/s at 1.000 m,m3/s at 2.000 m
+        4.000 m,216.400 m,13.083,25.663,49.432,92.063
+        4.500 m,216.900 m,13.893,27.286,52.692,98.681
+        """,
+    )
+    scene()
+  })
+}
+
+fn run_release(arguments: Str) -> CommandResult { run_command("release {arguments}") }
+fn answered(lines: Str) -> CommandResult { CommandResult { stdout: "{lines}\n" } }
+
+test "a release opens the gates evenly, and gives the step that wasn't taken" with scenarios {
+  with_gates(() => {
+    expect run_release(
+      "a.csv a.csv a.csv --level '216.650 m' --discharge '120 m3/s' --step '0.050 m'"
+    )
+      == answered("""
+        118.765 m3/s of 120.000 m3/s ordered, at a level of 216.650 m
+
+        Gate     Head  Opening    m3/s
+           1  4.250 m  0.800 m  41.227
+           2  4.250 m  0.750 m  38.769
+           3  4.250 m  0.750 m  38.769
+
+        Gate 2 at 0.800 m would make it 121.223 m3/s.
+        """)
+  })
+}
+
+test "a release may be by head, and its step is a millimetre by default" with scenarios {
+  with_gates(() => {
+    expect run_release("a.csv --head '4.250 m' --discharge '38.769 m3/s'") == answered("""
+      38.769 m3/s of 38.769 m3/s ordered, at a level of 216.650 m
+
+      Gate     Head  Opening    m3/s
+         1  4.250 m  0.750 m  38.769
+
+      Gate 1 at 0.751 m would make it 38.818 m3/s.
+      """)
+  })
+}
+
+test "a gate that's clear of the water is left at its lowest such setting" with scenarios {
+  with_gates(() => {
+    expect run_release("b.csv a.csv --level '216.650 m' --discharge '160.5 m3/s' --step '0.100 m'")
+      == answered("""
+        159.172 m3/s of 160.500 m3/s ordered, at a level of 216.650 m
+
+        Gate     Head  Opening     m3/s
+           1  1.000 m  1.000 m   18.600
+           2  4.250 m  3.100 m  140.572
+
+        Gate 2 at 3.200 m would make it 161.684 m3/s.
+        """)
+  })
+}
+
+test "a release has no last line if no gate could rise" with scenarios {
+  with_gates(() => {
+    expect run_release(
+      "a.csv a.csv --level '214.400 m' --discharge '105.216 m3/s' --step '0.250 m'"
+    )
+      == answered("""
+        105.216 m3/s of 105.216 m3/s ordered, at a level of 214.400 m
+
+        Gate     Head  Opening    m3/s
+           1  2.000 m  2.000 m  52.608
+           2  2.000 m  2.000 m  52.608
+        """)
+  })
+}
+
+test "an order of zero shuts the gates, even those that are dry" with scenarios {
+  with_gates(() => {
+    expect run_release("b.csv a.csv --level '215.650 m' --discharge '0 m3/s'") == answered("""
+      0.000 m3/s of 0.000 m3/s ordered, at a level of 215.650 m
+
+      Gate     Head  Opening   m3/s
+         1  0.000 m  0.000 m  0.000
+         2  3.250 m  0.000 m  0.000
+
+      Gate 2 at 0.001 m would make it 0.047 m3/s.
+      """)
+  })
+}
+
+test "an order that the gates can't meet exits with 1, and gives both totals" with scenarios {
+  with_gates(() => {
+    reach = "than the gates can release at this level, which is from"
+    for order in ["105.217", "9".repeat(20), "9".repeat(60)] {
+      expect run_release(
+        "a.csv a.csv --level '214.400 m' --discharge '{order} m3/s' --step '0.250 m'"
+      ) == failure(1, "the order is more {reach} 0.000 m3/s to 105.216 m3/s")
+    }
+
+    expect run_release("c.csv a.csv --level '216.650 m' --discharge '10 m3/s' --step '0.100 m'")
+      == failure(1, "the order is less {reach} 16.085 m3/s to 258.547 m3/s")
+  })
+}
+
+test "a level outside a gate's table exits with 1, and names the first such gate" with scenarios {
+  with_gates(() => {
+    expect run_release("a.csv b.csv {each("", "c.csv")} --level '215.000 m' --discharge '20 m3/s'")
+      == failure(1, """
+        the level is outside the table of gate 2 (b.csv), which covers
+          levels    215.650 m to 217.150 m
+          heads     0.000 m to 1.500 m
+          openings  0.000 m to 2.000 m
+        """)
+    for water in ["--level '-9223372036854775.807 m'", "--head '9223372036854775.807 m'"] {
+      outcome = run_release("a.csv c.csv {water} --discharge '20 m3/s'")
+      expect outcome.exit_code == 1 and outcome.stderr.contains("table of gate 1 (a.csv)")
+    }
+  })
+}
+
+test "a release's mistake exits with 2, though its level would be refused" with scenarios {
+  with_gates(() => {
+    order = "--level '100.000 m' --discharge '20 m3/s'"
+    write_file("empty.csv", "head,level,m3/s at 0.000 m,m3/s at 1.000 m\n")
+    expect run_release("a.csv x.csv {order}") == failure(2, "x.csv: no such file or folder")
+    expect run_release("a.csv empty.csv {order}") == failure(2, "empty.csv: has no rows")
+    expect run_release("a.csv {order} --step 0.1m")
+      == failure(2, `--step: write "0.1m" as "0.100 m"`)
+    for step in ["0.000 m", "-0.100 m"] {
+      expect run_release("a.csv {order} --step '{step}'")
+        == failure(2, "--step: must be above zero")
+    }
+
+    expect run_release("a.csv c.csv {order} --step '3.000 m'") == failure(
+      2,
+      "gate 2 (c.csv) has no setting, since no opening from 0.250 m to 2.000 m is a multiple of 3.000 m",
+    )
+    expect run_release("a.csv --level '100.000 m' --discharge 20") == failure(
+      2,
+      `--discharge: "20" isn't a discharge with at most three decimals, such as "120.5 m3/s"`,
+    )
+    expect run_release("a.csv b.csv --head '9.000 m' --discharge '20 m3/s'")
+      == failure(2, "the gates' sills differ, so use --level in place of --head")
+    for arguments in ["--discharge '20 m3/s'", "{order} --head '1.000 m'"] {
+      expect run_release("a.csv {arguments}") == failure(2, "give either --head or --level")
+    }
+
+    for arguments in [order, "a.csv --level '100.000 m'"] {
+      outcome = run_release(arguments)
+      expect outcome.exit_code == 2 and outcome.stdout == ""
+    }
+  })
+}
+
 test "whatever fails, the folder is the old build or the new one" with scenarios {
   with_tool(() => {
     _ = run_command(build_example)
@@ -574,6 +744,7 @@ table Concurrent | arguments: Str {
   example        | "build gate.txt tests.csv --out rating"
   other          | "build other.txt tests.csv --out rating"
   look_up        | "lookup rating/lookup.csv --head '4.250 m' --opening '0.750 m'"
+  release        | "release rating/lookup.csv rating/lookup.csv --head '4.250 m' --discharge '90 m3/s'"
 }
 
 test "two commands at once act as if one ran after the other" (

@@ -23,14 +23,18 @@ pub fn found(rating: Rating, head: Length, opening: Length, place: Found) -> Tex
 }
 
 pub fn outside(sill_elevation: Length, rating: Rating) -> Text {
+  "the reading is outside the table, {coverage(sill_elevation, rating)}"
+}
+
+internal fn coverage(sill_elevation: Length, rating: Rating) -> Text {
   """
-    the reading is outside the table, which covers
+    which covers
       levels    {span(rating.heads, sill_elevation)}
       heads     {span(rating.heads, 0)}
       openings  {span(rating.openings, 0)}
     """
 }
 
-fn span(axis: Axis, datum: Length) -> Text {
+internal fn span(axis: Axis, datum: Length) -> Text {
   "{length.text(datum + axis.first())} to {length.text(datum + axis.last())}"
 }

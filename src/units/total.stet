@@ -19,6 +19,10 @@ fn is_digits(part: Str) -> Bool {
   not part.is_empty() and part.bytes.all(byte => byte.is_digit())
 }
 
+pub fn complaint(order: Str) -> Text {
+  "\"{order}\" isn't a discharge with at most three decimals, such as \"120.5 m3/s\""
+}
+
 pub fn text(total: Total) -> Text {
   require total >= 0
 
