@@ -55,6 +55,7 @@ data Order {
   level: Text?,            // the reservoir's elevation, in place of --head
   discharge: Text,         // the total to release, such as "120 m3/s"
   step: Text = "0.001 m",  // how far a hoist moves at a time
+  holds: List<Text>,       // keep a jammed gate at an opening, such as "2=0.325 m"
 }
 
 Options is cli.Cli { command as "COMMAND" }
@@ -68,7 +69,8 @@ Order is cli.Cli {
   head as "--head LENGTH",
   level as "--level LENGTH",
   discharge as "--discharge DISCHARGE",
-  step as "--step LENGTH"
+  step as "--step LENGTH",
+  holds as "--hold GATE=LENGTH"
 }
 
 // The ways that a run can fail. Each one holds the message for the user.
@@ -216,10 +218,11 @@ fn release(files: GateFiles, order: Order) {
     else fail Failure.bad_input("--discharge: {total.complaint(order.discharge)}")
   step = Step.of(read_length("--step", order.step))
     else fail Failure.bad_input("--step: must be above zero")
+  holds = read_holds(order.holds, files.size)
   lookups = read_lookups(files)
-  gates = lookups.map(lookup => {
-    head = read_head(order.head, order.level, lookup.sill_elevation)
-    Gate { rating: lookup.rating, head, held: none }
+  gates = List.filled_by(files.size, at => {
+    head = read_head(order.head, order.level, lookups[at].sill_elevation)
+    Gate { rating: lookups[at].rating, head, held: holds[at] }
   })
 
   first_sill = lookups[0].sill_elevation
@@ -250,6 +253,26 @@ fn release(files: GateFiles, order: Order) {
 
   level = first_sill + made.positions[0].head
   Console.print(release_answer.text(made, ordered, level).trim_end())
+}
+
+// Returns each gate's held opening, if it has one.
+fn read_holds(holds: [Text], gate_count: Size) -> List<Length?> {
+  var openings = List<Length?>()
+  openings.grow_to(gate_count, none)
+  for hold in holds {
+    (digits, some(opening)) = hold.cut('=')
+      else fail Failure.bad_input("--hold: \"{hold}\" isn't a hold, such as \"2=0.325 m\"")
+    no_gate = Failure.bad_input("--hold: there's no gate \"{digits}\"")
+    number = digits.parse_digits(10) else fail no_gate
+    if number < 1 or number > gate_count { fail no_gate }
+    if openings[number - 1] is not none {
+      fail Failure.bad_input("--hold: gate {number} is already held")
+    }
+
+    openings[number - 1] = read_length("--hold", opening)
+  }
+
+  openings
 }
 
 data SharedLookup { sill_elevation: Length, rating: Frozen<rating.Rating> }

@@ -732,6 +732,109 @@ test "a release's mistake exits with 2, though its level would be refused" with 
   })
 }
 
+test "a held gate stays where it is, and counts toward the total" with scenarios {
+  with_gates(() => {
+    order = "--level '216.650 m' --discharge '120 m3/s' --step '0.100 m'"
+    expect run_release("a.csv a.csv a.csv {order} --hold '2=0.325 m'") == answered("""
+      119.508 m3/s of 120.000 m3/s ordered, at a level of 216.650 m
+
+      Gate     Head  Opening    m3/s
+         1  4.250 m  1.000 m  51.062
+         2  4.250 m  0.325 m  17.384  held
+         3  4.250 m  1.000 m  51.062
+
+      Gate 1 at 1.100 m would make it 123.939 m3/s.
+      """)
+  })
+}
+
+test "every gate may be held, even one that's clear of the water or has no setting" with scenarios {
+  with_gates(() => {
+    gates = "b.csv c.csv --level '216.650 m' --step '3.000 m' --hold '2=0.500 m' --hold '1=2.000 m'"
+    expect run_release("{gates} --discharge '45.075 m3/s'") == answered("""
+      45.075 m3/s of 45.075 m3/s ordered, at a level of 216.650 m
+
+      Gate     Head  Opening    m3/s
+         1  1.000 m  2.000 m  18.600  held
+         2  4.250 m  0.500 m  26.475  held
+      """)
+    outcome = run_release("{gates} --discharge '{each("45.074", "45.076")} m3/s'")
+    expect outcome.exit_code == 1 and outcome.stderr.contains("from 45.075 m3/s to 45.075 m3/s")
+  })
+}
+
+test "a held opening outside its table is named before a later gate's level" with scenarios {
+  with_gates(() => {
+    hold = "--hold '1={each("5.001", "-0.001")} m'"
+    expect run_release("a.csv b.csv --level '215.000 m' --discharge '9999 m3/s' {hold}")
+      == failure(1, """
+        the held opening is outside the table of gate 1 (a.csv), which covers
+          levels    212.400 m to 220.400 m
+          heads     0.000 m to 8.000 m
+          openings  0.000 m to 5.000 m
+        """)
+  })
+}
+
+test "a hold that's malformed, on no gate or repeated exits with 2" with scenarios {
+  with_gates(() => {
+    order = "a.csv a.csv --level '100.000 m' --discharge '20 m3/s'"
+    expect run_release("{order} --hold '0.325 m'")
+      == failure(2, `--hold: "0.325 m" isn't a hold, such as "2=0.325 m"`)
+    expect run_release("{order} --hold '2=0.3 m'")
+      == failure(2, `--hold: write "0.3 m" as "0.300 m"`)
+    for gate in ["0", "3", "", "+1", "one", "99999999999999999999"] {
+      expect run_release("{order} --hold '{gate}=0.325 m'")
+        == failure(2, "--hold: there's no gate \"{gate}\"")
+    }
+
+    expect run_release("{order} --hold '2=0.325 m' --hold '2=0.325 m'")
+      == failure(2, "--hold: gate 2 is already held")
+  })
+}
+
+type HeadOfAll = Int where 4000 <= it <= 4500
+type HoistStep = Int where 1 <= it <= 500
+type HeldOpening = Int where 0 <= it <= 5000
+type Share = Int where 0 <= it <= 1000
+
+// Reads a number with three decimals as a whole number of thousandths.
+fn thousandths(number: Str) -> Int { number.replace(".", "").to_int() else panic("{number}") }
+
+test "a printed total is the sum of the lookups, and a larger order sets no gate lower" (
+  head: HeadOfAll,
+  step: HoistStep,
+  held: HeldOpening,
+  shares: [Share; 2],
+) with scenarios {
+  with_gates(() => {
+    files = ["c.csv", "b.csv", "a.csv", "a.csv"]
+    level = "--level '{metres(212_400 + head)}'"
+    gates = "{files.join(" ")} {level} --step '{metres(step)}' --hold '3={metres(held)}'"
+    reach = run_release("{gates} --discharge '9999 m3/s'").stderr.words().list().last_items(5)
+    (least, most) = (thousandths(reach[0]), thousandths(reach[3]))
+
+    var earlier = [0, 0, 0, 0]
+    for share in shares.sorted() {
+      order = least + (most - least) * share / 1000
+      outcome = run_release("{gates} --discharge '{metres(order)}3/s'")
+      expect outcome.exit_code == 0
+      lines = outcome.stdout.lines()
+      var sum = 0
+      for at, file in files {
+        cells = lines[3 + at].words().list()
+        found = run_command("lookup {file} {level} --opening '{cells[3]} m'")
+        expect found.stdout.starts_with("{cells[5]} m3/s at a head of {cells[1]} m")
+        expect thousandths(cells[3]) >= earlier[at]
+        earlier[at] = thousandths(cells[3])
+        sum += thousandths(cells[5])
+      }
+
+      expect thousandths(lines[0].cut(' ').0) == sum and sum <= order
+    }
+  })
+}
+
 test "whatever fails, the folder is the old build or the new one" with scenarios {
   with_tool(() => {
     _ = run_command(build_example)
