@@ -17,3 +17,12 @@ last_cells=$(tail -n 1 rating/lookup.csv | cut -d, -f3-)
 echo "10.000 m,222.400 m,$last_cells" >> rating/lookup.csv
 "$PROGRAM" lookup rating/lookup.csv --head '10.000 m' --opening '4.990 m' > out
 grep -q "^${last_cells##*,} m3/s" out
+
+# Forty gates share that table, and the order is just what they pass when they're all at 2.345 m.
+"$PROGRAM" lookup rating/lookup.csv --head '9.000 m' --opening '2.345 m' > out
+each=$(awk 'NR == 1 { print $1 }' out)
+order=$(awk "BEGIN { printf \"%.3f\", 40 * $each }")
+"$PROGRAM" release $(yes rating/lookup.csv | head -n 40) --head '9.000 m' --discharge "$order m3/s" > out
+grep -q "^$order m3/s of $order m3/s ordered" out
+[ "$(grep -c " 9.000 m  2.345 m  $each\$" out)" = 40 ]
+grep -q '^Gate 1 at 2.346 m would' out
