@@ -31,7 +31,7 @@ pub fn allocate(gates: [Gate], step: Step, order: Total) -> Release {
       head: hoists[at].head,
       opening: hoists[at].opening(steps),
       discharge: hoists[at].discharge(steps),
-      is_held: gates[at].held is not none,
+      is_held: hoists[at].gate.held is not none,
     }
   })
 

@@ -1,7 +1,7 @@
 // One gate at its head: the openings that it can be given, and what it passes at each.
 pub module
 
-import /src/lookup/interpolation
+import /src/lookup/interpolation { covers }
 import /src/lookup/rating { Rating }
 import /src/units/discharge { Discharge }
 import /src/units/length { Length, millimetres }
@@ -16,6 +16,24 @@ pub data Gate {
   held: Length?,
 }
 
+// A held gate may have only its held opening, and any other gate only one of its settings.
+pub spec fn allows(gate: Gate, step: Step, opening: Length) -> Bool {
+  if gate.held is some(held) { return opening == held }
+  covers(gate.rating.openings, opening) and opening.units % step.units == 0
+}
+
+pub spec fn is_in_table(gate: Gate) -> Bool {
+  gate.head is some(head)
+    and covers(gate.rating.heads, head)
+    and if gate.held is some(held) { covers(gate.rating.openings, held) } else { true }
+}
+
+// The litres per second that `lookup` gives for the gate at this opening, or -1 if it gives none.
+pub spec fn rated(gate: Gate, opening: Length) -> Int {
+  head = gate.head else return -1
+  interpolation.look_up(gate.rating.value, head, opening)?.discharge.units else -1
+}
+
 // The reading that a gate's table doesn't cover.
 pub type Uncovered = level | held_opening
 
@@ -25,6 +43,17 @@ internal data Travel { lowest: Length, highest: Length }
 // A held gate has just the one opening. Any other runs from its lowest setting to its highest, or
 // gives none if it has no setting.
 internal fn Gate.travel(self, step: Step) -> Travel? {
+  claim never panics
+  claim if result is some(travel) {
+    allows(self, step, travel.lowest) and allows(self, step, travel.highest)
+  }
+
+  claim every opening: Length {
+    if allows(self, step, opening) {
+      result is some(travel) and travel.lowest <= opening <= travel.highest
+    }
+  }
+
   if @held is some(opening) { return Travel { lowest: opening, highest: opening } }
 
   fewest = @rating.openings.first().units.ceil_div(step.units)
@@ -35,13 +64,21 @@ internal fn Gate.travel(self, step: Step) -> Travel? {
 
 // A gate whose table covers its head and all of its travel.
 internal type Hoist {
-  rating: Frozen<Rating>,
+  pub readonly gate: Gate,
   pub readonly head: Length,
-  step: Step,
-  travel: Travel,
+  pub readonly step: Step,
+  pub readonly travel: Travel,
 }
+  claim is_in_table(@gate) and @gate.head == @head
+  claim allows(@gate, @step, @travel.lowest) and allows(@gate, @step, @travel.highest)
+  claim every opening: Length {
+    if allows(@gate, @step, opening) { @travel.lowest <= opening <= @travel.highest }
+  }
 
 internal fn Hoist.new(gate: Gate, step: Step) -> Hoist {
+  claim succeeds == is_in_table(gate)
+  claim if succeeds { identical(result.gate, gate) and result.step == step }
+
   travel = gate.travel(step) else panic("a gate that has no setting was refused earlier")
   head = gate.head else fail Uncovered.level
   if gate.rating.heads.bracket(head) is none { fail Uncovered.level }
@@ -49,17 +86,25 @@ internal fn Hoist.new(gate: Gate, step: Step) -> Hoist {
     fail Uncovered.held_opening
   }
 
-  Hoist { rating: gate.rating, head, step, travel }
+  Hoist { gate, head, step, travel }
 }
 
 // The opening that's this many steps above the sill, or the end of the travel that's nearest to it.
 internal fn Hoist.opening(self, steps: Int) -> Length {
+  claim never panics
+  claim allows(@gate, @step, result)
+  claim if steps == 0 { result == @travel.lowest }
+  claim if steps == Int.max_value() { result == @travel.highest }
+
   height = i128(steps) * @step.units
   millimetres(Int(height.clamp(@travel.lowest.units, @travel.highest.units)))
 }
 
 internal fn Hoist.discharge(self, steps: Int) -> Discharge {
-  found = interpolation.look_up(@rating.value, @head, @opening(steps))
+  claim never panics
+  claim result.units == rated(@gate, @opening(steps))
+
+  found = interpolation.look_up(@gate.rating.value, @head, @opening(steps))
     else panic("the table covers the head and the travel")
   found.discharge
 }
@@ -67,8 +112,51 @@ internal fn Hoist.discharge(self, steps: Int) -> Discharge {
 // The fewest steps that give the same discharge as these do.
 internal fn Hoist.fewest_steps(self, steps: Int) -> Int {
   require steps >= 0
+  claim 0 <= result <= steps and @discharge(result) == @discharge(steps)
+  claim every opening: Length {
+    if allows(@gate, @step, opening) and opening < @opening(result) {
+      rated(@gate, opening) < @discharge(steps).units
+    }
+  }
 
   wanted = @discharge(steps)
   if @discharge(0) == wanted { return 0 }
-  search.boundary(0, steps, fewer => @discharge(fewer) < wanted) + 1
+  proof more_steps_pass_no_less(self, 0, steps)
+  too_few = search.boundary(0, steps, fewer => @discharge(fewer) < wanted)
+  proof more_steps_pass_no_less(self, too_few + 1, steps)
+  prove every opening: Length {
+    if allows(@gate, @step, opening) and opening < @opening(too_few + 1) {
+      rated(@gate, opening) <= @discharge(too_few).units
+    }
+  } by {
+    if allows(@gate, @step, opening) and opening < @opening(too_few + 1) {
+      skips_no_setting(self, too_few, opening)
+      wider_passes_no_less(@gate, opening, @opening(too_few))
+    }
+  }
+
+  too_few + 1
+}
+
+pub proof fn wider_passes_no_less(gate: Gate, opening: Length, wider: Length) {
+  require is_in_table(gate), opening <= wider
+  require covers(gate.rating.openings, opening), covers(gate.rating.openings, wider)
+  claim 0 <= rated(gate, opening) <= rated(gate, wider)
+
+  if gate.head is some(head) {
+    interpolation.lookups_never_fall(gate.rating.value, head, opening, head, wider)
+  }
+}
+
+internal proof fn more_steps_pass_no_less(hoist: Hoist, steps: Int, more: Int) {
+  require 0 <= steps <= more <= Int.max_value()
+  claim hoist.opening(steps) <= hoist.opening(more)
+  claim hoist.discharge(steps) <= hoist.discharge(more)
+
+  wider_passes_no_less(hoist.gate, hoist.opening(steps), hoist.opening(more))
+}
+
+proof fn skips_no_setting(hoist: Hoist, steps: Int, opening: Length) {
+  require 0 <= steps < Int.max_value(), allows(hoist.gate, hoist.step, opening)
+  claim opening <= hoist.opening(steps) or opening >= hoist.opening(steps + 1)
 }

@@ -4,6 +4,9 @@
 // which it doesn't.
 internal fn boundary(low: Int, high: Int, holds: fn(Int) -> Bool) -> Int {
   require 0 <= low < high
+  claim low <= result < high
+  claim result == low or holds(result)
+  claim result + 1 == high or not holds(result + 1)
 
   var below = low, above = high
   while above - below > 1 {
