@@ -214,6 +214,14 @@ fn look_up(file: cli.File, reading: Reading) {
 }
 
 fn release(files: GateFiles, order: Order) {
+  // What's printed is the release that was worked out, for the order as it was read.
+  claim if succeeds { release_answer.text called }
+  claim before release_answer.text(shown, asked, _) {
+    any allocation.allocate(_, _, given) returned made {
+      identical(shown, made) and given == asked and total.parse(order.discharge) == asked
+    }
+  }
+
   ordered = total.parse(order.discharge)
     else fail Failure.bad_input("--discharge: {total.complaint(order.discharge)}")
   step = Step.of(read_length("--step", order.step))

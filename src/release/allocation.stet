@@ -1,10 +1,12 @@
 // Shares an ordered release among the gates, which open evenly.
 pub module
 
+part proofs/allocation
+
 import /src/units/discharge { Discharge }
 import /src/units/length { Length }
 import /src/units/total { Total }
-import ./hoist { Gate, Hoist, Step, Uncovered }
+import ./hoist { Gate, Hoist, Step, Uncovered, allows, is_in_table, rated }
 import ./search
 
 // There's a position for each gate. `next` is the step that wasn't taken, if any gate could rise.
@@ -20,26 +22,109 @@ pub data Outside { gate: Size, reading: Uncovered }
 pub data OutOfReach { least: Total, most: Total }
 
 pub fn allocate(gates: [Gate], step: Step, order: Total) -> Release {
+  claim if succeeds {
+    result.total <= order
+      and result.total == result.positions.sum(position => position.discharge.units)
+  }
+
+  claim if succeeds {
+    result.positions.size == gates.size
+      and every at, gate in gates { is_placed(gate, step, result.positions[at]) }
+  }
+
+  // The gates stop short of the order only for a step that would overshoot it.
+  claim if succeeds {
+    if result.next is some(next) {
+      next.gate < gates.size
+        and allows(gates[next.gate], step, next.opening)
+        and next.total > order
+        and next.total
+          == result.total
+            - result.positions[next.gate].discharge.units
+            + rated(gates[next.gate], next.opening)
+    } else {
+      result.total == order and order == most_of(gates, step)
+    }
+  }
+
+  claim succeeds
+    == (can_be_set(gates, step) and least_of(gates, step) <= order <= most_of(gates, step))
+
+  claim if succeeds { is_furthest(hoists_of(gates, step), order, result.positions) }
+
   hoists = hoists_of(gates, step)
   (least, most) = (total_at(hoists, start), total_at(hoists, finish))
+  proof ends_are_the_reach(hoists, gates, step)
   if order < least or order > most { fail OutOfReach { least, most } }
 
   stage = if order == most { finish } else { last_stage_within(hoists, order) }
-  positions = List.filled_by(hoists.size, at => {
-    steps = hoists[at].fewest_steps(stage.steps(at))
-    Position {
-      head: hoists[at].head,
-      opening: hoists[at].opening(steps),
-      discharge: hoists[at].discharge(steps),
-      is_held: hoists[at].gate.held is not none,
-    }
-  })
-
+  positions = positions_at(hoists, stage)
+  prove stops_at(hoists, order, stage.round, stage.turns, positions)
   next = if order == most { none } else { step_after(hoists, stage) }
   Release { positions, total: total_at(hoists, stage), next }
 }
 
+// The gate passes what `lookup` gives at an opening that it may have, and no lower one passes as
+// much.
+pub spec fn is_placed(gate: Gate, step: Step, position: Position) -> Bool {
+  gate.head == position.head
+    and position.is_held == (gate.held is not none)
+    and allows(gate, step, position.opening)
+    and position.discharge.units == rated(gate, position.opening)
+    and every lower: Length {
+      if allows(gate, step, lower) and lower < position.opening {
+        rated(gate, lower) < position.discharge.units
+      }
+    }
+}
+
+spec fn can_be_set(gates: [Gate], step: Step) -> Bool {
+  every gate in gates { gate.travel(step) is not none and is_in_table(gate) }
+}
+
+spec fn least_of(gates: [Gate], step: Step) -> Int {
+  range_list(0, gates.size).sum(at => at_end(gates, at, step, false))
+}
+
+spec fn most_of(gates: [Gate], step: Step) -> Int {
+  range_list(0, gates.size).sum(at => at_end(gates, at, step, true))
+}
+
+spec fn at_end(gates: [Gate], at: Int, step: Step, is_top: Bool) -> Int {
+  gate = gates.get(at) else return 0
+  travel = gate.travel(step) else return 0
+  rated(gate, if is_top { travel.highest } else { travel.lowest })
+}
+
+pub proof fn a_larger_order_sets_no_gate_lower(
+  gates: [Gate],
+  step: Step,
+  order: Total,
+  larger: Total,
+) {
+  require order <= larger
+  claim if allocate(gates, step, order) returns less {
+    if allocate(gates, step, larger) returns more {
+      every at in 0..gates.size { less.positions[at].opening <= more.positions[at].opening }
+    }
+  }
+
+  if allocate(gates, step, order) returns less {
+    if allocate(gates, step, larger) returns more {
+      further_passes_no_less(hoists_of(gates, step), order, larger, less.positions, more.positions)
+      prove every at in 0..gates.size {
+        less.positions[at].opening <= more.positions[at].opening
+      } by {
+        more_needs_no_lower(gates[at], step, less.positions[at], more.positions[at])
+      }
+    }
+  }
+}
+
 fn hoists_of(gates: [Gate], step: Step) -> List<Hoist> {
+  claim succeeds == can_be_set(gates, step)
+  claim if succeeds { are_hoists_of(result, gates, step) }
+
   // This is a mistake, so it comes before a refusal of any gate.
   for at, gate in gates {
     if gate.travel(step) is none { fail NoSetting { gate: at } }
@@ -57,7 +142,7 @@ fn hoists_of(gates: [Gate], step: Step) -> List<Hoist> {
 // each gate that's `round` steps above the sill rises one more, in the order of their numbers. A
 // gate that starts higher, has reached its top or is held passes its turn. A stage is a point in
 // that sequence, at which the first `turns` gates have had their turn in this round.
-data Stage { round: Int, turns: Int }
+data Stage { round: Int, turns: Int } where round >= 0
 
 const start = Stage { round: 0, turns: 0 }
 const finish = Stage { round: Int.max_value(), turns: 0 }  // No opening is more steps than this.
@@ -67,23 +152,84 @@ fn Stage.steps(self, gate: Int) -> Int {
 }
 
 fn total_at(hoists: [Hoist], stage: Stage) -> Total {
+  claim result == flow_at(hoists, stage.round, stage.turns)
+
   var sum: Total = 0
-  for at, hoist in hoists { sum += hoist.discharge(stage.steps(at)).units }
+  for at, hoist in hoists {
+    invariant sum == range_list(0, at).sum(gate => flow(hoists, stage.round, stage.turns, gate))
+
+    sum += hoist.discharge(stage.steps(at)).units
+  }
+
   sum
 }
 
 // The total never falls from one stage to the next, so this bisects the rounds and then the turns.
 fn last_stage_within(hoists: [Hoist], order: Total) -> Stage {
+  proved require flow_at(hoists, start.round, 0) <= order < flow_at(hoists, finish.round, 0)
+  claim 0 <= result.round < finish.round and 0 <= result.turns < hoists.size
+  claim flow_at(hoists, result.round, result.turns)
+    <= order
+    < flow_at(hoists, result.round, result.turns + 1)
+
   round = search.boundary(start.round, finish.round, round => {
     total_at(hoists, Stage { round, turns: 0 }) <= order
   })
 
+  proof a_round_ends_as_the_next_starts(hoists, round)
   turns =
     search.boundary(0, hoists.size, turns => total_at(hoists, Stage { round, turns }) <= order)
   Stage { round, turns }
 }
 
+fn positions_at(hoists: [Hoist], stage: Stage) -> List<Position> {
+  claim result.size == hoists.size
+  claim every at, position in result {
+    is_placed(hoists[at].gate, hoists[at].step, position)
+      and position.discharge.units == flow(hoists, stage.round, stage.turns, at)
+  }
+
+  claim result.sum(position => position.discharge.units)
+    == flow_at(hoists, stage.round, stage.turns)
+
+  var positions = List<Position>()
+  for at, hoist in hoists {
+    invariant positions.size == at
+    invariant positions.sum(position => position.discharge.units)
+      == range_list(0, at).sum(gate => flow(hoists, stage.round, stage.turns, gate))
+    invariant every gate, position in positions {
+      is_placed(hoists[gate].gate, hoists[gate].step, position)
+        and position.discharge.units == flow(hoists, stage.round, stage.turns, gate)
+    }
+
+    positions.push(position_of(hoist, stage.steps(at)))
+  }
+
+  positions
+}
+
+fn position_of(hoist: Hoist, steps: Int) -> Position {
+  claim is_placed(hoist.gate, hoist.step, result) and result.discharge == hoist.discharge(steps)
+
+  fewest = hoist.fewest_steps(steps)
+  Position {
+    head: hoist.head,
+    opening: hoist.opening(fewest),
+    discharge: hoist.discharge(fewest),
+    is_held: hoist.gate.held is not none,
+  }
+}
+
 fn step_after(hoists: [Hoist], stage: Stage) -> NextStep {
+  proved require 0 <= stage.round < finish.round and 0 <= stage.turns < hoists.size
+  claim result.gate == stage.turns and result.total == flow_at(hoists, stage.round, stage.turns + 1)
+  claim allows(hoists[result.gate].gate, hoists[result.gate].step, result.opening)
+  claim result.total
+    == flow_at(hoists, stage.round, stage.turns)
+      - flow(hoists, stage.round, stage.turns, stage.turns)
+      + rated(hoists[result.gate].gate, result.opening)
+
+  proof a_turn_moves_one_gate(hoists, stage.round, stage.turns)
   NextStep {
     gate: stage.turns,
     opening: hoists[stage.turns].opening(stage.round + 1),
