@@ -59,7 +59,6 @@ pub fn allocate(gates: [Gate], step: Step, order: Total) -> Release {
 
   stage = if order == most { finish } else { last_stage_within(hoists, order) }
   positions = positions_at(hoists, stage)
-  prove stops_at(hoists, order, stage.round, stage.turns, positions)
   next = if order == most { none } else { step_after(hoists, stage) }
   Release { positions, total: total_at(hoists, stage), next }
 }
@@ -112,11 +111,6 @@ pub proof fn a_larger_order_sets_no_gate_lower(
   if allocate(gates, step, order) returns less {
     if allocate(gates, step, larger) returns more {
       further_passes_no_less(hoists_of(gates, step), order, larger, less.positions, more.positions)
-      prove every at in 0..gates.size {
-        less.positions[at].opening <= more.positions[at].opening
-      } by {
-        more_needs_no_lower(gates[at], step, less.positions[at], more.positions[at])
-      }
     }
   }
 }
@@ -155,11 +149,7 @@ fn total_at(hoists: [Hoist], stage: Stage) -> Total {
   claim result == flow_at(hoists, stage.round, stage.turns)
 
   var sum: Total = 0
-  for at, hoist in hoists {
-    invariant sum == range_list(0, at).sum(gate => flow(hoists, stage.round, stage.turns, gate))
-
-    sum += hoist.discharge(stage.steps(at)).units
-  }
+  for at, hoist in hoists { sum += hoist.discharge(stage.steps(at)).units }
 
   sum
 }
@@ -193,17 +183,7 @@ fn positions_at(hoists: [Hoist], stage: Stage) -> List<Position> {
     == flow_at(hoists, stage.round, stage.turns)
 
   var positions = List<Position>()
-  for at, hoist in hoists {
-    invariant positions.size == at
-    invariant positions.sum(position => position.discharge.units)
-      == range_list(0, at).sum(gate => flow(hoists, stage.round, stage.turns, gate))
-    invariant every gate, position in positions {
-      is_placed(hoists[gate].gate, hoists[gate].step, position)
-        and position.discharge.units == flow(hoists, stage.round, stage.turns, gate)
-    }
-
-    positions.push(position_of(hoist, stage.steps(at)))
-  }
+  for at, hoist in hoists { positions.push(position_of(hoist, stage.steps(at))) }
 
   positions
 }

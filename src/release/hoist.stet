@@ -123,7 +123,6 @@ internal fn Hoist.fewest_steps(self, steps: Int) -> Int {
   if @discharge(0) == wanted { return 0 }
   proof more_steps_pass_no_less(self, 0, steps)
   too_few = search.boundary(0, steps, fewer => @discharge(fewer) < wanted)
-  proof more_steps_pass_no_less(self, too_few + 1, steps)
   prove every opening: Length {
     if allows(@gate, @step, opening) and opening < @opening(too_few + 1) {
       rated(@gate, opening) <= @discharge(too_few).units

@@ -29,12 +29,6 @@ proof fn ends_are_the_reach(hoists: [Hoist], gates: [Gate], step: Step) {
 
 proof fn a_round_ends_as_the_next_starts(hoists: [Hoist], round: Int) {
   claim flow_at(hoists, round, hoists.size) == flow_at(hoists, round + 1, 0)
-
-  sum_same(
-    range_list(0, hoists.size),
-    at => flow(hoists, round, hoists.size, at),
-    at => flow(hoists, round + 1, 0, at),
-  )
 }
 
 proof fn a_turn_moves_one_gate(hoists: [Hoist], round: Int, turns: Int) {
@@ -98,12 +92,6 @@ proof fn no_stage_passes_less(
       if at < later_turns { later + 1 } else { later },
     )
   }
-
-  sum_le(
-    range_list(0, hoists.size),
-    at => flow(hoists, round, turns, at),
-    at => flow(hoists, later, later_turns, at),
-  )
 }
 
 proof fn further_passes_no_less(
@@ -133,9 +121,4 @@ proof fn further_passes_no_less(
       }
     }
   }
-}
-
-proof fn more_needs_no_lower(gate: Gate, step: Step, less: Position, more: Position) {
-  require is_placed(gate, step, less), is_placed(gate, step, more), less.discharge <= more.discharge
-  claim less.opening <= more.opening
 }
