@@ -1,7 +1,10 @@
 # Notes
 
 ## Open questions
-None.
+- Should a build replace a copy that was edited in its folder? It refuses, with 3, since the edits are
+  someone's work and rule 8 outranks "building again replaces the copies".
+- Should a folder be rebuilt in place from its own copies? It's refused, with 3, as is any build whose
+  `--out` folder holds one of its inputs.
 
 ## Rules that must always hold
 1. At a fixed opening, discharge never falls as the head rises, in the table or between its rows.
@@ -19,6 +22,9 @@ None.
 11. A release's total is never above the order, and is the sum of what `lookup` gives at the printed
     openings.
 12. With all else the same, a larger order never sets any gate lower.
+13. A folder's copies are the very inputs that its table was built from, even after a crash or a full
+    disk.
+14. Building from a folder's copies gives the same table.txt and lookup.csv as that folder has.
 
 ## Other rules
 - The formulas are README.md's. They leave approach velocity and pier contraction inside the fitted
@@ -31,11 +37,15 @@ None.
 - "1.25 m" isn't a reading, since it couldn't print back as the same text. The message shows how to
   write it.
 - A build replaces its `--out` folder whole. It refuses one that is a link, or that holds an input or
-  anything but a build's three files. The folder above it must exist.
-- A build's file is known by its name, its first words and its fixed headings and phrases, so quoting
-  one of them isn't enough. One that has been edited but still has them all is replaced like any other.
-- The new files get default permissions, whatever the old ones had. A build that's killed may leave
-  .partial-tree-of-NAME beside the folder, and the next one removes it.
+  anything but a build's five files. Any of those may be missing, as the copies are from an earlier
+  version's folder. The folder above it must exist.
+- A build's table, lookup or report is known by its name, its first words and its fixed headings and
+  phrases, so quoting one of them isn't enough. One that has been edited but still has them all is
+  replaced like any other.
+- A gate.txt or tests.csv is known as a build's copy only if the report beside it has a line with its
+  SHA-256 and its name. Without that report or that line, it's taken for someone's own file.
+- The new files get default permissions, whatever the old ones or the inputs had. A build that's killed
+  may leave .partial-tree-of-NAME beside the folder, and the next one removes it.
 - A refused build writes nothing. Too few or disagreeing tests are named first, then each coefficient
   that's out of range, then a falling discharge. The first two list what became of each test.
 - The coefficients' ranges judge the fit alone, and have no say in which tests are used. Their ends are
