@@ -14,6 +14,7 @@ import ./input/test_file
 import ./lookup/interpolation
 import ./lookup/rating
 import ./output/answer
+import ./output/copies { Inputs }
 import ./output/folder { Documents }
 import ./output/lookup_csv
 import ./output/printed_table
@@ -116,17 +117,20 @@ fn build(gate: cli.File, tests: cli.File, out: cli.File) {
     any builder.build(asked, _) returned made {
       documents.printed_table == printed_table.text(asked.name, made.fit.model, made.rating)
         and documents.lookup == lookup_csv.text(asked.gate.sill_elevation, made.rating)
-        and documents.report == report.text(
-          asked.name, asked.outlier_limit, asked.coefficient_ranges, made.fit, made.findings,
-          made.deviation,
-        )
+        and any report.text(_, _, _, _, _, _, inputs) returned _ {
+          documents.report == report.text(
+            asked.name, asked.outlier_limit, asked.coefficient_ranges, made.fit, made.findings,
+            made.deviation, inputs,
+          )
+        }
     }
   }
 
-  plan = gate_file.parse(read_text(gate.path())) catch Mistake(e) { fail bad_file(gate.text(), e) }
-  measurements = test_file.parse(read_text(tests.path())) catch Mistake(e) {
-    fail bad_file(tests.text(), e)
-  }
+  gate_text = read_text(gate.path())
+  plan = gate_file.parse(gate_text) catch Mistake(e) { fail bad_file(gate.text(), e) }
+  tests_text = read_text(tests.path())
+  measurements = test_file.parse(tests_text) catch Mistake(e) { fail bad_file(tests.text(), e) }
+  inputs = Inputs { gate: gate_text, tests: tests_text }
 
   built = build_or_refuse(plan, measurements)
   save(out, [gate, tests], Documents {
@@ -134,7 +138,7 @@ fn build(gate: cli.File, tests: cli.File, out: cli.File) {
     lookup: lookup_csv.text(plan.gate.sill_elevation, built.rating),
     report: report.text(
       plan.name, plan.outlier_limit, plan.coefficient_ranges, built.fit, built.findings,
-      built.deviation,
+      built.deviation, inputs,
     ),
   })
 

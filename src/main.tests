@@ -879,7 +879,12 @@ test "damaged input is built or refused, and never crashes" (
   measurements = test_file.parse(tests) catch _ { return }
   built = build_or_refuse(plan, measurements) catch _ { return }
   expect not report.text(
-    plan.name, plan.outlier_limit, plan.coefficient_ranges, built.fit, built.findings,
+    plan.name,
+    plan.outlier_limit,
+    plan.coefficient_ranges,
+    built.fit,
+    built.findings,
     built.deviation,
+    Inputs { gate, tests },
   ).contains("NaN")
 }

@@ -10,6 +10,7 @@ import /src/hydraulics/flow { Model }
 import /src/hydraulics/regime { Regime }
 import /src/lookup/accuracy { Deviation }
 import /src/units/length
+import ./copies { Inputs }
 import ./printed_table
 
 pub table explain(reason: Reason) -> Str {
@@ -28,10 +29,12 @@ pub fn text(
   fitted: Fit,
   findings: Findings,
   deviation: Deviation,
+  inputs: Inputs,
 ) -> Text {
   [
     printed_table.title("Rating report", name),
     settings_section(fitted.model, limit, allowed),
+    inputs_section(inputs),
     coefficients_section(fitted),
     checks_section(findings),
     lookup_section(deviation),
@@ -52,6 +55,16 @@ fn settings_section(model: Model, limit: OutlierLimit, allowed: CoefficientRange
     ["Orifice coefficient range", allowed.orifice.text()],
   ]
   "SETTINGS\n" + unicode.format_table(rows, [])
+}
+
+fn inputs_section(inputs: Inputs) -> Text {
+  """
+    INPUTS
+    The table was built from the gate file and the test file that have these SHA-256 checksums.
+    {copies.checksum_line(:gate, inputs.gate)}
+    {copies.checksum_line(:tests, inputs.tests)}
+
+    """
 }
 
 fn coefficients_section(fitted: Fit) -> Text {

@@ -11,8 +11,9 @@ fn point(id: Str, head: Length, opening: Length, discharge: F64) -> Measurement 
 fn report_on(points: [Measurement]) -> Text {
   findings = Findings { slope_count: 6, boundary_count: 2 }
   deviation = Deviation { head: 0.25, opening: 0.75, difference: 0.963 }
+  inputs = Inputs { gate: "a gate\n", tests: "its tests\n" }
   fitted = fit.fit(sample_gate, default_band, 10, points)
-  text("Gate 2", 10, default_ranges, fitted, findings, deviation)
+  text("Gate 2", 10, default_ranges, fitted, findings, deviation, inputs)
 }
 
 // A and B are at one point, so they're rated at their geometric mean, which is 52.5.
@@ -36,6 +37,11 @@ test "the report has each test's residual, and the reason for each one that's se
     Outlier limit              10% from the median coefficient of a test's regime
     Weir coefficient range     0.40 to 1.00
     Orifice coefficient range  0.60 to 1.40
+
+    INPUTS
+    The table was built from the gate file and the test file that have these SHA-256 checksums.
+    90f012e092f0e07cb0c47e1af6219dbf03de7437e99c7b5af5f5aeda9be51a7c  gate.txt
+    45db19f7db4e713ca3c03fc3547500e3499695590607f606034c76601a99ddd1  tests.csv
 
     COEFFICIENTS
     Regime     Coefficient  Tests used  RMS residual  Heads tested
