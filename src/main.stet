@@ -110,22 +110,21 @@ fn build(gate: cli.File, tests: cli.File, out: cli.File) {
       and any test_file.parse(_) returned listed { identical(given, listed) }
   }
 
-  // The three files are made from one build, and are saved together.
+  // The three documents are made from one build, and are saved together.
   claim folder.save.calls.size <= 1
   claim if succeeds { folder.save returned _ }
   claim before folder.save(_, documents) {
     any builder.build(asked, _) returned made {
       documents.printed_table == printed_table.text(asked.name, made.fit.model, made.rating)
         and documents.lookup == lookup_csv.text(asked.gate.sill_elevation, made.rating)
-        and any report.text(_, _, _, _, _, _, inputs) returned _ {
-          documents.report == report.text(
-            asked.name, asked.outlier_limit, asked.coefficient_ranges, made.fit, made.findings,
-            made.deviation, inputs,
-          )
-        }
+        and documents.report == report.text(
+          asked.name, asked.outlier_limit, asked.coefficient_ranges, made.fit, made.findings,
+          made.deviation, documents.inputs,
+        )
     }
   }
 
+  // Each input is read just once, since it may be a pipe, or be edited while the build runs.
   gate_text = read_text(gate.path())
   plan = gate_file.parse(gate_text) catch Mistake(e) { fail bad_file(gate.text(), e) }
   tests_text = read_text(tests.path())
@@ -140,6 +139,7 @@ fn build(gate: cli.File, tests: cli.File, out: cli.File) {
       plan.name, plan.outlier_limit, plan.coefficient_ranges, built.fit, built.findings,
       built.deviation, inputs,
     ),
+    inputs,
   })
 
   used = built.fit.outcomes.count(outcome => outcome.verdict is :used(_))

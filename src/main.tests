@@ -47,10 +47,9 @@ test "the report's settings show the gate file's ranges" with scenarios {
   })
 }
 
-fn lines_of(path: Str) -> List<Text> {
-  contents = read_file(path) else panic("the build wrote it")
-  contents.lines().map(line => Text(line))
-}
+fn written(path: Str) -> Text { read_file(path) else panic("the build wrote {path}") }
+
+fn lines_of(path: Str) -> List<Text> { written(path).lines().map(line => Text(line)) }
 
 test "on drawn gates, a build gives what README's method does" (dam: Dam) with scenarios {
   with_tool(() => {
@@ -475,6 +474,113 @@ test "a build replaces a folder exactly when builds wrote all that's in it" (
   })
 }
 
+// What a folder has under each of a build's names.
+fn files_in(rating: Str) -> List<Text?> {
+  ["table.txt", "lookup.csv", "report.txt", "gate.txt", "tests.csv"].map(
+    name => read_file("{rating}/{name}")
+  )
+}
+
+// Checks that the folder has these copies, and that they build it again. Returns what that prints.
+fn expect_copies(rating: Str, gate: [u8], tests: [u8]) -> Text {
+  expect written("{rating}/gate.txt").bytes == gate and written("{rating}/tests.csv").bytes == tests
+  outcome = run_command("build {rating}/gate.txt {rating}/tests.csv --out again")
+  expect outcome.exit_code == 0 and files_in("again") == files_in(rating)
+  outcome.stdout
+}
+
+test "a folder has copies of the inputs of its last build that succeeded" with scenarios {
+  with_tool(() => {
+    write_file("bay2.txt", example_gate)
+    write_file("gaugings.csv", example_tests)
+    expect run_command("build bay2.txt gaugings.csv --out rating")
+      == answered("Wrote 17 heads by 8 openings to rating. Tests: 10 used, 3 set aside.")
+    expect expect_copies("rating", example_gate, example_tests)
+      == "Wrote 17 heads by 8 openings to again. Tests: 10 used, 3 set aside.\n"
+    expect run_command("lookup again/lookup.csv --head '4.250 m' --opening '0.750 m'").stdout
+      .starts_with("38.769 m3/s at a head of 4.250 m and an opening of 0.750 m\n")
+
+    rows = text_of(example_tests).lines().map(row => Text(row))
+    field = "{rows[0]},remarks\r\n" + rows[1..10].map(row => "{row},\r\n").join("")
+    coarse = text_of(example_gate)
+      .replace("step 0.500 m", "step 2.000 m")
+      .replace("0.250 m, 0.500 m, 1.000 m to 5.000 m step 1.000 m", "1.000 m, 2.000 m")
+    write_file("coarse.txt", coarse)
+    write_file("field.csv", field)
+    expect run_command("build coarse.txt field.csv --out rating")
+      == answered("Wrote 5 heads by 3 openings to rating. Tests: 6 used, 3 set aside.")
+
+    write_file("weir.csv", rows[..4].join("\n"))
+    refused = run_command("build bay2.txt weir.csv --out rating")
+    expect refused.exit_code == 1 and refused.stdout == "" and refused.stderr.contains("orifice")
+    expect run_command("build bay2.txt bay2.txt --out rating").exit_code == 2
+    expect expect_copies("rating", coarse, field)
+      == "Wrote 5 heads by 3 openings to again. Tests: 6 used, 3 set aside.\n"
+  })
+}
+
+// Writes the folder as a version that kept no copies did.
+fn write_earlier_version(rating: Str) {
+  _ = run_command("build other.txt tests.csv --out earlier")
+  for name in ["table.txt", "lookup.csv", "report.txt"] {
+    sections = written("earlier/{name}").split_text("\n\n").map(section => Text(section))
+    write_file(
+      "{rating}/{name}",
+      sections.filter(text => not text.starts_with("INPUTS")).join("\n\n"),
+    )
+  }
+}
+
+test "an earlier version's folder can be built into, and then has copies" with scenarios {
+  with_tool(() => {
+    write_earlier_version("old")
+    expect not written("old/report.txt").contains("gate.txt")
+    expect run_command("build gate.txt tests.csv --out old")
+      == answered("Wrote 17 heads by 8 openings to old. Tests: 10 used, 3 set aside.")
+    expect expect_copies("old", example_gate, example_tests)
+      == "Wrote 17 heads by 8 openings to again. Tests: 10 used, 3 set aside.\n"
+  })
+}
+
+// Checks that a build is refused because of this file, and leaves the folder as it was.
+fn expect_spared(name: Str) {
+  before = files_in("rating")
+  expect run_command(build_example)
+    == failure(3, "rating can't be replaced, since it holds {name}, which no build wrote")
+  expect files_in("rating") == before
+}
+
+test "someone's own input isn't taken for a copy, even if the table was built from it"
+    with scenarios {
+  with_tool(() => {
+    if each(false, true) { write_earlier_version("rating") }
+    (name, original) = each(("gate.txt", "other.txt"), ("tests.csv", "tests.csv"))
+    write_file("rating/{name}", written(original))
+    expect_spared(name)
+  })
+}
+
+test "a copy that has been edited isn't replaced" with scenarios {
+  with_tool(() => {
+    _ = run_command(build_example)
+    name = each("gate.txt", "tests.csv")
+    write_file("rating/{name}", written(name) + "\n")
+    expect_spared(name)
+  })
+}
+
+test "a folder isn't built into from its own copies" with scenarios {
+  with_tool(() => {
+    _ = run_command(build_example)
+    before = files_in("rating")
+    expect run_command("build rating/gate.txt tests.csv --out rating")
+      == failure(3, "rating can't be replaced, since it holds rating/gate.txt")
+    expect run_command("build other.txt ./rating/tests.csv --out rating")
+      == failure(3, "rating can't be replaced, since it holds ./rating/tests.csv")
+    expect files_in("rating") == before
+  })
+}
+
 fn look_up_example(reading: Str) -> CommandResult {
   run_command("lookup rating/lookup.csv {reading}")
 }
@@ -553,8 +659,7 @@ test "a lookup with a bad reading or an edited file exits with 2" with scenarios
         == failure(2, "give either --head or --level")
     }
 
-    written = read_file("rating/lookup.csv") else panic("the build wrote it")
-    write_file("rating/lookup.csv", written.replace("310.844", "301.844"))
+    write_file("rating/lookup.csv", written("rating/lookup.csv").replace("310.844", "301.844"))
     expect look_up_example("--head '1.000 m' --opening '1.000 m'") == failure(
       2,
       "rating/lookup.csv: discharge falls as the head rises to 8.000 m, at an opening of 5.000 m",

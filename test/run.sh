@@ -30,7 +30,7 @@ expect_exit 1 "$PROGRAM" lookup rating/lookup.csv --head '9.000 m' --opening '0.
 # A second build replaces the first, and leaves nothing beside it.
 expect_exit 0 "$PROGRAM" build gate.txt tests.csv --out rating/
 [ "$(echo $(ls -A))" = 'err gate.txt out rating tests.csv' ]
-[ "$(echo $(ls -A rating))" = 'lookup.csv report.txt table.txt' ]
+[ "$(echo $(ls -A rating))" = 'gate.txt lookup.csv report.txt table.txt tests.csv' ]
 
 expect_exit 3 "$PROGRAM" build gate.txt tests.csv --out .
 expect_exit 2 "$PROGRAM" build missing tests.csv --out rating

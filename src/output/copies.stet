@@ -16,3 +16,10 @@ internal table Input | file_name: Str {
 internal fn checksum_line(input: Input, contents: [u8]) -> Text {
   "{codec.hex(sha256.sha256(contents))}  {input.file_name}"
 }
+
+// Says whether the report was made from a file with just these contents. It takes a whole line,
+// since a gate's name or a test's id could quote one.
+internal fn is_listed(report: [u8], input: Input, contents: [u8]) -> Bool {
+  expected = checksum_line(input, contents)
+  report.split('\n').any(line => line.trim() == expected.bytes)
+}
