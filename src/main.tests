@@ -10,13 +10,14 @@ const build_example = "build gate.txt tests.csv --out rating"
 
 fn text_of(bytes: [u8]) -> Text { bytes.utf8() else panic("the examples are text") }
 
-// Runs a test's commands on a machine that has the example, and another gate. That one needs
-// more than another width to get another table, since the fit absorbs a width.
+// Runs a test's commands on a machine that has the example, and another gate and its tests.
+// That gate needs more than another width to get another table, since the fit absorbs a width.
 fn with_tool(scene: fn()) {
   scenarios.run(main, autostart: false, () => {
     write_file("gate.txt", example_gate)
     write_file("other.txt", text_of(example_gate).replace("6.000 m", "5.000 m"))
     write_file("tests.csv", example_tests)
+    write_file("other.csv", text_of(example_tests).replace("26.3 m3/s", "26.4 m3/s"))
     scene()
   })
 }
@@ -519,6 +520,37 @@ test "a folder has copies of the inputs of its last build that succeeded" with s
   })
 }
 
+// How an editor saved a file.
+data Saved { has_mark: Bool, has_crlf: Bool, last_line_ends: u8 }
+
+fn Saved.text(self, plain: Str) -> Text {
+  lines = plain.trim_end() + "\n".repeat(Int(@last_line_ends) % 3)
+  (if @has_mark { "\u{feff}" } else { "" })
+    + if @has_crlf { lines.replace("\n", "\r\n") } else { lines }
+}
+
+test "on drawn gates, the copies are byte for byte the inputs, and build the same folder" (
+  dam: Dam,
+  saved: [Saved; 2],
+  comment: Text,
+) with scenarios {
+  with_tool(() => {
+    _ = run_command(build_example)
+    gate = saved[0].text("# {comment.replace("\n", "\n# ")} \t\n\n{dam.gate_file()}")
+    tests = saved[1].text(dam.test_file().lines().map(row => "{row}, r\u{e9}f \n").join("\n"))
+    write_file("gate.txt", gate)
+    write_file("tests.csv", tests)
+    expect run_command(build_example).exit_code == if dam.would_fall() { 1 } else { 0 }
+    if dam.would_fall() {
+      _ = expect_copies("rating", example_gate, example_tests)
+    } else {
+      _ = expect_copies("rating", gate, tests)
+    }
+
+    expect run_command("build again/gate.txt again/tests.csv --out rating").exit_code == 0
+  })
+}
+
 // Writes the folder as a version that kept no copies did.
 fn write_earlier_version(rating: Str) {
   _ = run_command("build other.txt tests.csv --out earlier")
@@ -566,6 +598,37 @@ test "a copy that has been edited isn't replaced" with scenarios {
     name = each("gate.txt", "tests.csv")
     write_file("rating/{name}", written(name) + "\n")
     expect_spared(name)
+  })
+}
+
+test "a copy may be missing, but one without its own report isn't replaced" with scenarios {
+  with_tool(() => {
+    _ = run_command("build other.txt tests.csv --out earlier")
+    _ = run_command("build gate.txt tests.csv --out unrelated")
+    name = each("gate.txt", "tests.csv")
+    write_file("rating/{name}", written("earlier/{name}"))
+    expect_spared(name)
+
+    // This report has the same tests, but another gate.
+    write_file("rating/report.txt", written("unrelated/report.txt"))
+    if name == "gate.txt" { expect_spared(name) }
+
+    // An editor has changed this one's line endings, and added a note.
+    write_file("rating/report.txt", written("earlier/report.txt").replace("\n", "\r\n") + "Seen.")
+    expect run_command(build_example).exit_code == 0
+    _ = expect_copies("rating", example_gate, example_tests)
+  })
+}
+
+test "a gate's name can't pass someone's file off as a copy" with scenarios {
+  with_tool(() => {
+    _ = run_command(build_example)
+    quoted = lines_of("rating/report.txt").first_where(line => line.ends_with("  gate.txt"))
+      else panic("the report lists its inputs")
+    write_file("gate.txt", text_of(example_gate).replace("Example Dam, gate 2", quoted))
+    expect run_command(build_example).exit_code == 0
+    write_file("rating/gate.txt", example_gate)
+    expect_spared("gate.txt")
   })
 }
 
@@ -943,14 +1006,22 @@ test "a printed total is the sum of the lookups, and a larger order sets no gate
 test "whatever fails, the folder is the old build or the new one" with scenarios {
   with_tool(() => {
     _ = run_command(build_example)
-    check_all_or_nothing("build other.txt tests.csv --out rating")
+    check_all_or_nothing("build other.txt other.csv --out rating")
+  })
+}
+
+test "whatever fails, an earlier version's folder gets the new table and its copies, or neither"
+    with scenarios {
+  with_tool(() => {
+    write_earlier_version("rating")
+    check_all_or_nothing(build_example)
   })
 }
 
 // Commands that may run at the same time on the same files.
 table Concurrent | arguments: Str {
   example        | "build gate.txt tests.csv --out rating"
-  other          | "build other.txt tests.csv --out rating"
+  other          | "build other.txt other.csv --out rating"
   look_up        | "lookup rating/lookup.csv --head '4.250 m' --opening '0.750 m'"
   release        | "release rating/lookup.csv rating/lookup.csv --head '4.250 m' --discharge '90 m3/s'"
 }
@@ -962,6 +1033,14 @@ test "two commands at once act as if one ran after the other" (
   with_tool(() => {
     _ = run_command(build_example)
     check_concurrent(first.arguments, second.arguments, busy: ["it's busy"])
+  })
+}
+
+test "two builds at once into an earlier version's folder don't refuse each other's copies"
+    with scenarios {
+  with_tool(() => {
+    write_earlier_version("rating")
+    check_concurrent(Concurrent.example.arguments, Concurrent.other.arguments, busy: ["it's busy"])
   })
 }
 

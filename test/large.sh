@@ -13,6 +13,7 @@ awk -F, 'NR == 1 { print; next } { for (i = 0; i < 3847; i++) print i "-" $0 }' 
 
 "$PROGRAM" build gate.txt tests.csv --out rating > out
 echo 'Wrote 10001 heads by 101 openings to rating. Tests: 38470 used, 11541 set aside.' | diff - out
+cmp tests.csv rating/tests.csv
 
 # Nothing falls, and a millimetre of head never adds more than the weir's 0.089 m3/s at the top.
 awk -F, 'NR > 1 {

@@ -41,7 +41,27 @@ expect_text out usage
 
 # An input may be a pipe, which is what a shell gives for <(command).
 cat tests.csv | expect_exit 0 "$PROGRAM" build gate.txt /dev/fd/3 --out rating 3<&0 < /dev/null
+cmp tests.csv rating/tests.csv
 
 # It may also be a file that has no name any more, as some shells' here-documents are.
 cp gate.txt gone
 { rm gone; expect_exit 0 "$PROGRAM" build /dev/fd/3 tests.csv --out rating; } 3< gone
+cmp gate.txt rating/gate.txt
+
+# The report's checksums are the copies', and the copies build the same folder.
+(cd rating; grep -E '^[0-9a-f]{64}  ' report.txt | sha256sum -c) > out
+printf 'gate.txt: OK\ntests.csv: OK\n' | diff - out
+expect_exit 0 "$PROGRAM" build rating/gate.txt rating/tests.csv --out again
+diff -r rating again
+
+# A link or a pipe under a copy's name isn't a copy, and a refusal leaves nothing beside the folder.
+rm again/gate.txt
+ln -s ../gate.txt again/gate.txt
+expect_exit 3 "$PROGRAM" build rating/gate.txt rating/tests.csv --out again
+rm again/gate.txt
+mkfifo again/gate.txt
+expect_exit 3 "$PROGRAM" build gate.txt tests.csv --out again
+echo '# Mine' >> rating/gate.txt
+expect_exit 3 "$PROGRAM" build gate.txt tests.csv --out rating
+expect_text rating/gate.txt '# Mine'
+[ "$(echo $(ls -A))" = 'again err gate.txt out rating tests.csv' ]
