@@ -110,6 +110,25 @@ fn build(gate: cli.File, tests: cli.File, out: cli.File) {
       and any test_file.parse(_) returned listed { identical(given, listed) }
   }
 
+  // The copies give the very plan and tests that the table was built from.
+  claim before folder.save(_, documents) {
+    any builder.build(asked, given) returned _ {
+      (gate_file.parse(documents.inputs.gate) returns copied_plan and identical(asked, copied_plan))
+        and (test_file.parse(documents.inputs.tests) returns copied_tests
+          and identical(given, copied_tests))
+    }
+  }
+
+  // Each copy is the whole text that was read from its own file.
+  claim before folder.save(_, documents) {
+    (any io.read_text(path, _) returned text {
+      identical(path, gate.path()) and documents.inputs.gate == text
+    })
+      and any io.read_text(path, _) returned text {
+        identical(path, tests.path()) and documents.inputs.tests == text
+      }
+  }
+
   // The three documents are made from one build, and are saved together.
   claim folder.save.calls.size <= 1
   claim if succeeds { folder.save returned _ }
