@@ -34,7 +34,7 @@ claim before folder.save(_, _) { builder.build returned _ }
 data Options { command: Command }
 
 type Command =
-  | build(gate: cli.File, tests: cli.File, BuildOptions)  // write a table, a lookup and a report
+  | build(gate: cli.File, tests: cli.File, BuildOptions)  // write a rating, with its inputs
   | lookup(file: cli.File, Reading)  // print the discharge for a reading, from a build's lookup.csv
   // set the gates for an ordered discharge, from a lookup for each
   | release(files: GateFiles, Order)
