@@ -359,6 +359,64 @@ test "on drawn gates, a refusal names just the regimes that are out of range, ah
   })
 }
 
+// The example's tests that have these ids, with its model's scale typed as `scale`.
+fn example_rows(ids: Str, scale: Str = "1:25") -> Text {
+  rows = text_of(example_tests).lines().filter(row => ids.words().has(row.cut(',').0))
+  rows.join("\n").replace("1:25", scale)
+}
+
+test "model tests with a mistyped scale don't outvote every field test" with scenarios {
+  with_tool(() => {
+    expect build_from([example_rows("F1 F4 M1 M2 M3 M4", "1:20")]) == failure(1, """
+      every usable free weir field test is an outlier: F1
+      every usable orifice field test is an outlier: F4
+      Check the model scales and those field tests.
+        F1: set aside, because its coefficient is beyond the outlier limit
+        F4: set aside, because its coefficient is beyond the outlier limit
+        M1: free weir, with a coefficient of 0.5567
+        M2: free weir, with a coefficient of 0.5617
+        M3: orifice, with a coefficient of 0.7661
+        M4: orifice, with a coefficient of 0.7810
+      """)
+    expect read_file("rating/table.txt") is none
+
+    expect build_from([example_rows("F1 F4 M1 M2 M3 M4")]).exit_code == 0
+    expect look_up_example("--head '4.000 m' --opening '1.000 m'").stdout.starts_with("49.551 m3/s")
+  })
+}
+
+test "field tests that aren't usable don't stand in for one that's outvoted" with scenarios {
+  with_tool(() => {
+    outcome = build_from([example_rows("F1 F7 F8 F9 M1 M3 M4")])
+    expect outcome.exit_code == 1 and outcome.stdout == ""
+    expect outcome.stderr.lines().first_items(2) == [
+      "spillway: every usable orifice field test is an outlier: F8",
+      "Check the model scales and those field tests.",
+    ]
+  })
+}
+
+test "a regime builds with one field test that's used, or with only model tests" with scenarios {
+  with_tool(() => {
+    expect build_from([example_rows("F4 F7 F8 F9 M1 M2 M3 M4")])
+      == answered("Wrote 17 heads by 8 openings to rating. Tests: 5 used, 3 set aside.")
+  })
+}
+
+test "outvoted field tests are named after a coefficient's range, and before a fall"
+    with scenarios {
+  with_tool(() => {
+    low = "A,model 1:1,5.000 m,1.000 m,30 m3/s\nB,model 1:1,5.000 m,1.000 m,30 m3/s"
+    wide = "orifice coefficient range = 0.50 to 2.00\n"
+    expect build_from([example_rows("F1 F4"), low]).stderr
+      .starts_with("spillway: the orifice coefficient is ")
+    expect build_from([example_rows("F1 F4"), low], wide).stderr
+      .starts_with("spillway: every usable orifice field test is an outlier: F4\n")
+    expect build_from([example_rows("F1"), low], wide).stderr
+      .starts_with("spillway: discharge would fall")
+  })
+}
+
 test "a build replaces an earlier one, but never anything else" with scenarios {
   with_tool(() => {
     _ = run_command(build_example)
