@@ -28,6 +28,7 @@ pub fn build(plan: Plan, measurements: [Measurement]) -> Built {
   }
 
   claim if succeeds { is_in_range(plan, result.fit.model) }
+  claim if succeeds { heeds_the_field(result.fit) }
   claim if succeeds {
     is_sound(plan, result.fit.model)
       and checks.describes(result.findings, result.fit.model, plan.heads.marks, plan.openings.marks)
@@ -83,6 +84,10 @@ fn cell(model: Model, head: Length, opening: Length) -> Discharge {
 spec fn is_in_range(plan: Plan, model: Model) -> Bool {
   plan.coefficient_ranges.weir.holds(model.weir_coefficient)
     and plan.coefficient_ranges.orifice.holds(model.orifice_coefficient)
+}
+
+spec fn heeds_the_field(fitted: Fit) -> Bool {
+  fit.heeds_field_tests(fitted, :weir) and fit.heeds_field_tests(fitted, :orifice)
 }
 
 spec fn is_sound(plan: Plan, model: Model) -> Bool {

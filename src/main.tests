@@ -417,6 +417,50 @@ test "outvoted field tests are named after a coefficient's range, and before a f
   })
 }
 
+// What a field test found, beside model tests that all agree with the example's table.
+table Gauging | weir: Str                   | orifice: Str {
+  agrees      | "2.000 m,3.000 m,52.6 m3/s" | "5.000 m,1.000 m,55.8 m3/s"
+  high        | "2.000 m,3.000 m,66 m3/s"   | "5.000 m,1.000 m,70 m3/s"
+  low         | "2.000 m,3.000 m,42 m3/s"   | "5.000 m,1.000 m,44 m3/s"
+  unusable    | "2.000 m,3.000 m,0 m3/s"    | "5.000 m,0.000 m,55.8 m3/s"
+}
+
+test "on drawn tests, a refusal names just the regimes whose field tests all disagree" (
+  weir: [Gauging],
+  orifice: [Gauging],
+) with scenarios {
+  with_tool(() => {
+    var rows = List<Text>(), faults = List<Text>()
+    for (label, gaugings) in [("free weir", weir), ("orifice", orifice)] {
+      is_weir = label == "free weir"
+      var against = List<Text>()
+      for gauging in gaugings {
+        if gauging is :high | :low { against.push("F{rows.size}") }
+        rows.push("F{rows.size},field,{if is_weir { gauging.weir } else { gauging.orifice }}")
+      }
+
+      usual = if is_weir { Gauging.agrees.weir } else { Gauging.agrees.orifice }
+      for _ in 0..=gaugings.size { rows.push("M{rows.size},model 1:1,{usual}") }
+      if not against.is_empty() and not gaugings.has(:agrees) {
+        faults.push("every usable {label} field test is an outlier: {against.join(", ")}")
+      }
+    }
+
+    outcome = build_from([rows.join("\n")])
+    if faults.is_empty() {
+      expect outcome.exit_code == 0
+      return
+    }
+
+    expect outcome.exit_code == 1 and read_file("rating/table.txt") is none
+    (said, some(tests)) =
+      outcome.stderr.cut_text("\nCheck the model scales") else panic("{outcome.stderr}")
+    expect said == "spillway: " + faults.join("\n")
+    expect tests.lines()[1..].map(line => Text(line.cut(':').0.trim()))
+      == rows.map(row => Text(row.cut(',').0))
+  })
+}
+
 test "a build replaces an earlier one, but never anything else" with scenarios {
   with_tool(() => {
     _ = run_command(build_example)

@@ -82,6 +82,18 @@ spec fn most_agree(limit: OutlierLimit, values: [F64]) -> Bool {
   2 * values.count(own => is_within(limit, median, own)) > values.size
 }
 
+// If a regime has a usable field test, then one of its field tests is used.
+pub spec fn heeds_field_tests(fitted: Fit, regime: Regime) -> Bool {
+  has_usable = any outcome in fitted.outcomes {
+    outcome.measurement.source is :field
+      and is_usable(fitted.model.gate, fitted.model.band, regime, outcome.measurement)
+  }
+
+  not has_usable or any outcome in fitted.outcomes {
+    outcome.measurement.source is :field and outcome.regime == regime and outcome.verdict is :used(_)
+  }
+}
+
 // The geometric mean of the coefficients of a regime's used tests.
 pub spec fn mean_of_used(regime: Regime, outcomes: [Outcome]) -> F64 {
   mean_of(coefficients_in(regime, outcomes))
