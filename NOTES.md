@@ -25,6 +25,7 @@
 13. A folder's copies are the very inputs that its table was built from, even after a crash or a full
     disk.
 14. Building from a folder's copies gives the same table.txt and lookup.csv as that folder has.
+15. No table is written against all of a regime's usable field tests.
 
 ## Other rules
 - The formulas are README.md's. They leave approach velocity and pier contraction inside the fitted
@@ -47,7 +48,8 @@
 - The new files get default permissions, whatever the old ones or the inputs had. A build that's killed
   may leave .partial-tree-of-NAME beside the folder, and the next one removes it.
 - A refused build writes nothing. Too few or disagreeing tests are named first, then each coefficient
-  that's out of range, then a falling discharge. The first two list what became of each test.
+  that's out of range, then each regime whose field tests are outvoted, then a falling discharge. The
+  first three list what became of each test.
 - The coefficients' ranges judge the fit alone, and have no say in which tests are used. Their ends are
   plain digits, so "1e0" and "0.400" are mistakes. The report's settings show both ranges, and a folder
   whose report doesn't can still be looked up and replaced.
@@ -62,7 +64,8 @@
   A test exactly on the limit is within it.
 - An outlier counts toward its regime's median, though not toward the coefficient. The median is taken
   once, so a wild test can get a good one set aside.
-- Field and model tests have the same weight. A model's scale is a whole number.
+- Field and model tests have the same weight in a median and a coefficient. A model's scale is a whole
+  number.
 - A test that's set aside still has its residual, unless its opening is impossible.
 - A test row that can't be read, or that repeats an id, stops the build. Other columns are ignored,
   even if their names repeat. The first line that has a mistake is the one that's named.

@@ -1,4 +1,5 @@
 // Takes a gate and its tests to a checked rating table, or says why there can't be one.
+import ./fitting/field_tests { Outvoted }
 import ./fitting/fit { Fit }
 import ./fitting/measurement { Measurement }
 import ./fitting/ranges { OutOfRange }
@@ -48,9 +49,15 @@ pub fn build(plan: Plan, measurements: [Measurement]) -> Built {
     (fails OutOfRange) == not is_in_range(plan, fitted.model)
   }
 
+  // Next come the field tests, whatever the checks would find.
+  claim if fit.fit(plan.gate, plan.band, plan.outlier_limit, measurements) returns fitted {
+    (fails Outvoted) == (is_in_range(plan, fitted.model) and not heeds_the_field(fitted))
+  }
+
   // Nothing else refuses a build.
   claim if fit.fit(plan.gate, plan.band, plan.outlier_limit, measurements) returns fitted {
     if is_in_range(plan, fitted.model)
+        and heeds_the_field(fitted)
         and is_sound(plan, fitted.model)
         and can_be_tabled(plan, fitted.model) {
       succeeds
@@ -59,6 +66,10 @@ pub fn build(plan: Plan, measurements: [Measurement]) -> Built {
 
   fitted = fit.fit(plan.gate, plan.band, plan.outlier_limit, measurements)
   ranges.check(fitted, plan.coefficient_ranges)
+  prove field_tests.is_outvoted(:weir, fitted.outcomes) == not fit.heeds_field_tests(fitted, :weir)
+  prove field_tests.is_outvoted(:orifice, fitted.outcomes)
+    == not fit.heeds_field_tests(fitted, :orifice)
+  field_tests.check(fitted)
   findings = checks.check(fitted.model, plan.heads.marks, plan.openings.marks)
   rows = plan.heads.marks.map(head => {
     plan.openings.marks.map(opening => cell(fitted.model, head, opening))

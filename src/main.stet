@@ -3,6 +3,7 @@ import cli
 import error
 import io
 import ./builder { Built }
+import ./fitting/field_tests
 import ./fitting/fit
 import ./fitting/measurement { Measurement }
 import ./fitting/ranges
@@ -173,6 +174,7 @@ fn build_or_refuse(plan: Plan, measurements: [Measurement]) -> Built {
     fail Failure.refused(match failure {
       fit.NoFit(no_fit) => refusals.no_fit(no_fit)
       ranges.OutOfRange(found) => refusals.out_of_range(found)
+      field_tests.Outvoted(found) => refusals.outvoted(found)
       checks.Flaw(flaw) => refusals.flaw(flaw)
       rating.Fall(fall) => fall.message()
       builder.TooLarge(place) =>

@@ -90,7 +90,9 @@ pub spec fn heeds_field_tests(fitted: Fit, regime: Regime) -> Bool {
   }
 
   not has_usable or any outcome in fitted.outcomes {
-    outcome.measurement.source is :field and outcome.regime == regime and outcome.verdict is :used(_)
+    outcome.measurement.source is :field
+      and outcome.regime == regime
+      and outcome.verdict is :used(_)
   }
 }
 

@@ -1,6 +1,7 @@
 // Tells the engineer why no table was built, and what to look at.
 pub module
 
+import /src/fitting/field_tests { Outvoted }
 import /src/fitting/fit { NoFit, Outcome }
 import /src/fitting/ranges { OutOfRange }
 import /src/hydraulics/checks { Flaw }
@@ -24,6 +25,17 @@ pub fn out_of_range(failure: OutOfRange) -> Text {
   })
 
   advice = "Check the units, the model scales and the gate's width."
+  with_outcomes("{reasons.join("\n")}\n{advice}", failure.outcomes)
+}
+
+pub fn outvoted(failure: Outvoted) -> Text {
+  reasons = failure.regimes.map(regime => {
+    outliers = failure.outcomes.filter(outcome => field_tests.is_field_outlier(regime, outcome))
+    ids = outliers.map(outcome => outcome.measurement.id).join(", ")
+    "every usable {regime.label} field test is an outlier: {ids}"
+  })
+
+  advice = "Check the model scales and those field tests."
   with_outcomes("{reasons.join("\n")}\n{advice}", failure.outcomes)
 }
 
