@@ -162,6 +162,14 @@ test "ditto marks on two rows are refused, and don't swallow the tests between" 
   })
 }
 
+test "a test that's commented out is refused, and isn't used" with scenarios {
+  with_tool(() => {
+    expect build_from([example_rows("F1 F4"), "#F5,field,5.870 m,1.000 m,70.0 m3/s"])
+      == failure(2, "tests.csv:4: a row can't start with #, so delete the row or the #")
+    expect read_file("rating/report.txt") is none
+  })
+}
+
 test "quoted commas and doubled quotes within a line are read" with scenarios {
   with_tool(() => {
     write_file(
