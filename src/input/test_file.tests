@@ -103,6 +103,41 @@ test "each line that's filled in is one test, or the first open quote is named" 
   }
 }
 
+const commented = "a row can't start with #, so delete the row or the #"
+
+// How a person may start a row, and whether its first cell then starts with #.
+table Start    | before: Str | after: Str | is_commented: Bool {
+  plain        | ""          | ""         | false
+  hash_inside  | "F#"        | ""         | false
+  quoted       | `"F #`      | `"`        | false
+  hash         | "#"         | ""         | true
+  indented     | " \t# "     | ""         | true
+  wide_space   | "\u{a0}#"   | ""         | true
+  in_quotes    | `" #`       | `"`        | true
+  before_quote | `#"`        | `"`        | true
+  remark       | "# see, "   | ""         | true
+}
+
+test "the first row that starts with # is named, whichever column comes first" (
+  starts: [Start],
+  is_id_first: Bool,
+  blank_lines: Bool,
+) {
+  // The header may start with #, and so may any later cell.
+  names = if is_id_first { "id,#" } else { "#,id" }
+  gap = if blank_lines { "\n\n" } else { "\n" }
+  var text = "{gap}{names},source,head,opening,discharge"
+  for at, start in starts {
+    text.add("{gap}{start.before}{at}{start.after},#{at},field,5.000 m,1.000 m,56 m3/s")
+  }
+
+  if starts.find_where(start => start.is_commented) is some(at) {
+    expect mistake_in(text) == "{(at + 2) * gap.size + 1}: {commented}"
+  } else {
+    expect parse(text).size == starts.size
+  }
+}
+
 test "no quote hides a line, whichever cells have one and however the lines end" {
   var text = "id,source,head,opening,discharge,notes\n"
   for id in ["F1", "F2", "F3"] {
