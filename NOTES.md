@@ -69,6 +69,8 @@
 - A test that's set aside still has its residual, unless its opening is impossible.
 - A test row that can't be read, or that repeats an id, stops the build. Other columns are ignored,
   even if their names repeat. The first line that has a mistake is the one that's named.
+- A test row's # counts in whichever column is first, inside quotes or before them, and after any kind
+  of space. It's named ahead of any other mistake on its line. The header may start with #.
 - A lone CR inside a quoted cell counts as a line break, so it's a mistake too.
 - In the gate file, a line that starts with # is a comment. An unknown or repeated setting is a mistake.
 - The table's discharges are rounded to the nearest 0.001 m3/s. A lookup rounds after each of its two

@@ -2,6 +2,7 @@
 pub module
 
 import csv
+import unicode
 import /src/fitting/measurement { Measurement, Source }
 import ./fields { Field, Mistake }
 
@@ -23,7 +24,7 @@ data Row { line: Int, names: [Text], cells: [Text] }
 
 // Reads a row from each line that isn't empty. CSV lets a quoted cell run over several lines, but a
 // ditto mark can't be told from a quote, and two of them would swallow the tests between.
-type Sheet { lines: List<Str>, reader: csv.LineReader, line: Size = 0 }
+type Sheet { lines: List<Str>, reader: csv.LineReader, line: Size = 0, has_header: Bool = false }
 
 // This doesn't use `csv.named_line_reader`, which refuses a repeated name even if it's never read.
 fn Sheet.new(text: Str) -> Sheet {
@@ -35,6 +36,13 @@ fn Sheet.new(text: Str) -> Sheet {
 // Moves to the next row, or returns false if there's none.
 fn Sheet.next(edit self) -> Bool {
   while @line < @lines.size {
+    if @has_header and starts_with_hash(@lines[@line]) {
+      fail Mistake {
+        line: @line + 1,
+        message: "a row can't start with #, so delete the row or the #",
+      }
+    }
+
     found = @reader.add_line(@lines[@line])
     @line += 1
 
@@ -52,10 +60,19 @@ fn Sheet.next(edit self) -> Bool {
       }
     }
 
-    if found is :row { return true }
+    if found is :row {
+      @has_header = true
+      return true
+    }
   }
 
   false
+}
+
+// Such a row may be a comment, or a test with an id such as "#5", and there's no telling which.
+// This looks at the line and not at its cells, since a comment needn't be valid CSV.
+fn starts_with_hash(line: Str) -> Bool {
+  unicode.trim(unicode.trim(line).trim_prefix("\"")).starts_with("#")
 }
 
 fn read_rows(text: Str) -> List<Measurement> {
