@@ -1,6 +1,7 @@
 // These tests run the real main on a simulated machine.
 import server/scenarios {
-  CommandResult, check_all_or_nothing, check_concurrent, read_file, run_command, write_file,
+  CommandResult, check_all_or_nothing, check_concurrent, read_file, remove_file, run_command,
+  write_file,
 }
 import ./reference { Dam, metres }
 
@@ -739,6 +740,66 @@ test "a gate's name can't pass someone's file off as a copy" with scenarios {
     expect run_command(build_example).exit_code == 0
     write_file("rating/gate.txt", example_gate)
     expect_spared("gate.txt")
+  })
+}
+
+// The refusal of a folder because of one file, and what it says of that file.
+fn refusal(file: Str, is_report_at_fault: Bool = false) -> CommandResult {
+  others = if is_report_at_fault { ", with the folder's other files" } else { "" }
+  failure(
+    3,
+    "rating can't be replaced, since it holds {file}\nMove it out{others}, or build elsewhere.",
+  )
+}
+
+const unlisted = "which has no matching checksum in report.txt, and may have been edited"
+const altered = "which isn't as a build wrote it"
+const unchecked = "and no report.txt to check it against"
+
+// Checks that a build is refused in this way, and leaves the folder as it was.
+fn expect_refused(expected: CommandResult) {
+  before = files_in("rating")
+  expect run_command(build_example) == expected
+  expect files_in("rating") == before
+}
+
+test "an approval in the report and a warning in the table aren't replaced" with scenarios {
+  with_tool(() => {
+    _ = run_command(build_example)
+    write_file("rating/table.txt", written("rating/table.txt") + "Don't open beyond 4 m.\n")
+    expect_refused(refusal("table.txt, {unlisted}"))
+    write_file("rating/report.txt", written("rating/report.txt") + "Approved\n")
+    expect_refused(refusal("report.txt, {altered}", is_report_at_fault: true))
+  })
+}
+
+test "a hand-written lookup that's alone in a folder isn't replaced" with scenarios {
+  with_tool(() => {
+    write_file(
+      "rating/lookup.csv",
+      """
+        head,level,m3/s at 0.000 m,m3/s at 1.000 m
+        0.000 m,100.000 m,0.000,0.000
+        2.000 m,102.000 m,0.000,30.000
+
+        """,
+    )
+    expect_refused(refusal("lookup.csv, {unchecked}", is_report_at_fault: true))
+    expect look_up_example("--head '1.000 m' --opening '1.000 m'") == answered("""
+      15.000 m3/s at a head of 1.000 m and an opening of 1.000 m
+
+         Head  0.000 m  1.000 m
+      0.000 m    0.000    0.000
+      2.000 m    0.000   30.000
+      """)
+  })
+}
+
+test "a folder whose report was deleted is refused for that reason" with scenarios {
+  with_tool(() => {
+    _ = run_command(build_example)
+    remove_file("rating/report.txt")
+    expect_refused(refusal("gate.txt, {unchecked}", is_report_at_fault: true))
   })
 }
 

@@ -55,9 +55,14 @@ expect_exit 0 "$PROGRAM" build rating/gate.txt rating/tests.csv --out again
 diff -r rating again
 
 # A link or a pipe under a copy's name isn't a copy, and a refusal leaves nothing beside the folder.
-rm again/gate.txt
-ln -s ../gate.txt again/gate.txt
-expect_exit 3 "$PROGRAM" build rating/gate.txt rating/tests.csv --out again
+for target in ../gate.txt ../rating/gate.txt ../missing table.txt gate.txt; do
+  rm again/gate.txt
+  ln -s "$target" again/gate.txt
+  expect_exit 3 "$PROGRAM" build rating/gate.txt rating/tests.csv --out again
+  printf '%s\n' "spillway: again can't be replaced, since it holds gate.txt, which is a link" \
+    'Move it out, or build elsewhere.' | diff - err
+  [ "$(readlink again/gate.txt)" = "$target" ]
+done
 rm again/gate.txt
 mkfifo again/gate.txt
 expect_exit 3 "$PROGRAM" build gate.txt tests.csv --out again
