@@ -548,19 +548,26 @@ test "a build never replaces its own input, whatever it's called" with scenarios
   })
 }
 
+const five_names: [Str] = ["table.txt", "lookup.csv", "report.txt", "gate.txt", "tests.csv"]
+
+// What a folder has under each of a build's names.
+fn files_in(rating: Str) -> List<Text?> { five_names.map(name => read_file("{rating}/{name}")) }
+
 // What a folder may hold under one of its names. `titled` is a person's own document whose title is
 // the one that a build would use, and `misplaced` is a build's file under another name.
 type Held = nothing | built | own(Text) | titled(Text) | misplaced
 
-test "a build replaces a folder exactly when builds wrote all that's in it" (
+test "a build replaces a folder exactly when its report's build wrote all that's in it" (
   held: [Held; 3],
   has_notes: Bool,
+  is_earlier_version: Bool,
 ) with scenarios {
   with_tool(() => {
-    _ = run_command("build other.txt tests.csv --out earlier")
-    names = ["table.txt", "lookup.csv", "report.txt"]
+    _ = run_command("build other.txt tests.csv --out source")
+    if is_earlier_version { write_file("source/report.txt", earlier_report("source")) }
+    names = five_names[..3]
     titles = ["Rating table\n", "head,level,discharge\n", "Rating report: Example Dam, gate 2\n"]
-    earlier = names.map(name => read_file("earlier/{name}") else panic("the build wrote it"))
+    earlier = names.map(name => read_file("source/{name}") else panic("the build wrote it"))
 
     if has_notes { write_file("rating/notes.txt", "mine") }
     for at, name in names {
@@ -576,7 +583,8 @@ test "a build replaces a folder exactly when builds wrote all that's in it" (
     before = names.map(name => read_file("rating/{name}"))
     outcome = run_command(build_example)
     after = names.map(name => read_file("rating/{name}"))
-    if not has_notes and held.all(file => file is :nothing | :built) {
+    can_be_checked = held[2] is :built or held.all(file => file is :nothing)
+    if not has_notes and can_be_checked and held.all(file => file is :nothing | :built) {
       expect outcome.exit_code == 0
       for at, file in after { expect file is some(contents) and contents != earlier[at] }
     } else {
@@ -586,11 +594,14 @@ test "a build replaces a folder exactly when builds wrote all that's in it" (
   })
 }
 
-// What a folder has under each of a build's names.
-fn files_in(rating: Str) -> List<Text?> {
-  ["table.txt", "lookup.csv", "report.txt", "gate.txt", "tests.csv"].map(
-    name => read_file("{rating}/{name}")
-  )
+// The folder's report as it was before reports had the checksums of a build's outputs.
+fn earlier_report(rating: Str) -> Text {
+  sections =
+    written("{rating}/report.txt").split_text("\n\n").map(section => Text(section.trim_end()))
+  sections
+      .filter(text => not text.starts_with("OUTPUTS") and not text.starts_with("The SHA-256"))
+      .join("\n\n")
+    + "\n"
 }
 
 // Checks that the folder has these copies, and that they build it again. Returns what that prints.
@@ -770,6 +781,56 @@ test "an approval in the report and a warning in the table aren't replaced" with
     expect_refused(refusal("table.txt, {unlisted}"))
     write_file("rating/report.txt", written("rating/report.txt") + "Approved\n")
     expect_refused(refusal("report.txt, {altered}", is_report_at_fault: true))
+  })
+}
+
+// What a person or an editor may do to a file. Places are counted around it, to any length.
+type Edit =
+  | add_line(at: u8, words: Text)
+  | cut_lines(at: u8, count: u8)
+  | cut_lines_with(Quoted)
+  | change_byte(at: u16, to: u8?)
+  | end_with_crlf
+
+table Quoted | words: Str {
+  checksum   | "checksum"
+  csv        | ".csv"
+  txt        | ".txt"
+  heading    | "PUTS"
+}
+
+fn Edit.applied_to(self, original: Str) -> Text {
+  var lines = original.split('\n').map(line => Text(line))
+  match self {
+    :add_line(at, words) => lines.insert(Int(at) % (lines.size + 1), words)
+    :cut_lines(at, count) => {
+      first = Int(at) % lines.size
+      lines.remove_range(first, min(first + 1 + Int(count), lines.size))
+    }
+    :cut_lines_with(quoted) => lines.retain(line => not line.contains(quoted.words))
+    :change_byte(at, to) => return damaged(original, at, to)
+    :end_with_crlf => return lines.join("\r\n")
+  }
+
+  lines.join("\n")
+}
+
+test "no edit to any of the five files is replaced, and the refusal names that file" (change: Edit)
+    with scenarios {
+  with_tool(() => {
+    _ = run_command("build other.txt other.csv --out rating")
+    for name in five_names {
+      original = written("rating/{name}")
+      edited = change.applied_to(original)
+      if edited == original { continue }
+
+      write_file("rating/{name}", edited)
+      is_report = name == "report.txt"
+      expect_refused(refusal("{name}, {if is_report { altered } else { unlisted }}", is_report))
+      write_file("rating/{name}", original)
+    }
+
+    expect run_command(build_example).exit_code == 0
   })
 }
 
