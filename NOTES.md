@@ -1,10 +1,7 @@
 # Notes
 
 ## Open questions
-- Should a build replace a copy that was edited in its folder? It refuses, with 3, since the edits are
-  someone's work and rule 8 outranks "building again replaces the copies".
-- Should a folder be rebuilt in place from its own copies? It's refused, with 3, as is any build whose
-  `--out` folder holds one of its inputs.
+None.
 
 ## Rules that must always hold
 1. At a fixed opening, discharge never falls as the head rises, in the table or between its rows.
@@ -15,7 +12,8 @@
    the table gets no discharge at all.
 6. Every test is in the report: either used, with its residual, or set aside, with the reason.
 7. The table, the lookup and the report in a folder always come from the same build.
-8. A build never destroys a file that no build wrote.
+8. A build never destroys a person's file or edit. The two exceptions are an edit to an earlier
+   version's table, lookup or report, and a change that's made in the last instant of a save.
 9. No table is written from a coefficient that's outside its range.
 10. When a build succeeds, each line after the test file's header that has a cell filled in is one
     test in the report.
@@ -38,13 +36,17 @@
 - "1.25 m" isn't a reading, since it couldn't print back as the same text. The message shows how to
   write it.
 - A build replaces its `--out` folder whole. It refuses one that is a link, or that holds an input or
-  anything but a build's five files. Any of those may be missing, as the copies are from an earlier
-  version's folder. The folder above it must exist.
-- A build's table, lookup or report is known by its name, its first words and its fixed headings and
-  phrases, so quoting one of them isn't enough. One that has been edited but still has them all is
-  replaced like any other.
-- A gate.txt or tests.csv is known as a build's copy only if the report beside it has a line with its
-  SHA-256 and its name. Without that report or that line, it's taken for someone's own file.
+  anything but a build's five files. The folder above it must exist.
+- So a folder can't be rebuilt in place from its own copies, and a copy that was edited isn't replaced.
+- Any of the five files but the report may be missing, and a folder may be empty.
+- A refused folder's message names one file. An input comes first, then a link or a stranger, then a
+  missing or changed report, then the other files in the order of their names.
+- Any change to a file counts as an edit, even to its line endings. Its times and permissions don't.
+- A report is taken for an earlier version's if it has no OUTPUTS heading, no checksum of a table or a
+  lookup, and no checksum of its own. A report from which all of those were deleted passes for one.
+- An earlier version's table, lookup or report is known by its name, its first words and its fixed
+  headings and phrases, so quoting one of them isn't enough. A gate.txt or tests.csv beside it still
+  needs its checksum there.
 - The new files get default permissions, whatever the old ones or the inputs had. A build that's killed
   may leave .partial-tree-of-NAME beside the folder, and the next one removes it.
 - A refused build writes nothing. Too few or disagreeing tests are named first, then each coefficient

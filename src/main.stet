@@ -15,7 +15,7 @@ import ./input/test_file
 import ./lookup/interpolation
 import ./lookup/rating
 import ./output/answer
-import ./output/copies { Inputs }
+import ./output/checksums { Inputs }
 import ./output/folder { Documents }
 import ./output/lookup_csv
 import ./output/printed_table
@@ -139,7 +139,7 @@ fn build(gate: cli.File, tests: cli.File, out: cli.File) {
         and documents.lookup == lookup_csv.text(asked.gate.sill_elevation, made.rating)
         and documents.report == report.text(
           asked.name, asked.outlier_limit, asked.coefficient_ranges, made.fit, made.findings,
-          made.deviation, documents.inputs,
+          made.deviation, documents.inputs, documents.printed_table, documents.lookup,
         )
     }
   }
@@ -152,13 +152,16 @@ fn build(gate: cli.File, tests: cli.File, out: cli.File) {
   inputs = Inputs { gate: gate_text, tests: tests_text }
 
   built = build_or_refuse(plan, measurements)
+  table_text = printed_table.text(plan.name, built.fit.model, built.rating)
+  lookup_text = lookup_csv.text(plan.gate.sill_elevation, built.rating)
+  report_text = report.text(
+    plan.name, plan.outlier_limit, plan.coefficient_ranges, built.fit, built.findings,
+    built.deviation, inputs, table_text, lookup_text,
+  )
   save(out, [gate, tests], Documents {
-    printed_table: printed_table.text(plan.name, built.fit.model, built.rating),
-    lookup: lookup_csv.text(plan.gate.sill_elevation, built.rating),
-    report: report.text(
-      plan.name, plan.outlier_limit, plan.coefficient_ranges, built.fit, built.findings,
-      built.deviation, inputs,
-    ),
+    printed_table: table_text,
+    lookup: lookup_text,
+    report: report_text,
     inputs,
   })
 
@@ -185,20 +188,17 @@ fn build_or_refuse(plan: Plan, measurements: [Measurement]) -> Built {
 }
 
 fn save(out: cli.File, inputs: [cli.File], documents: Documents) {
-  for input in inputs {
-    is_inside = folder.holds(out.path(), input.path()) catch e {
-      fail Failure.not_saved(e.unquoted())
+  {
+    for input in inputs {
+      if folder.holds(out.path(), input.path()) {
+        fail folder.Occupied { name: input.text(), reason: :input }
+      }
     }
 
-    if is_inside {
-      fail Failure.not_saved("{out.text()} can't be replaced, since it holds {input.text()}")
-    }
-  }
-
-  folder.save(out.path(), documents) catch failure {
+    folder.save(out.path(), documents)
+  } catch failure {
     fail Failure.not_saved(match failure {
-      folder.Occupied(found) =>
-        "{out.text()} can't be replaced, since it holds {found.name}, which no build wrote"
+      folder.Occupied(found) => refusals.occupied(out.text(), found)
       io.Error(e) => e.unquoted()
       error.Error(e) => "{out.text()}: {e}"
     })

@@ -480,11 +480,10 @@ test "a build replaces an earlier one, but never anything else" with scenarios {
 
     write_file("rating/report.txt", example_gate)
     expect run_command("build rating/report.txt tests.csv --out rating")
-      == failure(3, "rating can't be replaced, since it holds rating/report.txt")
+      == refusal("rating/report.txt, {an_input}")
 
     write_file("rating/notes.txt", "mine")
-    expect run_command(build_example)
-      == failure(3, "rating can't be replaced, since it holds notes.txt, which no build wrote")
+    expect run_command(build_example) == refusal("notes.txt, {a_stranger}")
     expect read_file("rating/notes.txt") == "mine"
   })
 }
@@ -492,11 +491,15 @@ test "a build replaces an earlier one, but never anything else" with scenarios {
 test "a build whose report has no ranges can still be looked up and replaced" with scenarios {
   with_tool(() => {
     _ = run_command(build_example)
-    earlier = lines_of("rating/report.txt").filter(line => not line.contains("coefficient range"))
-    write_file("rating/report.txt", earlier.join("\n"))
+    current = written("rating/report.txt")
+    earlier = earlier_report("rating")
+    write_file(
+      "rating/report.txt",
+      earlier.lines().filter(line => not line.contains("coefficient range")).join("\n"),
+    )
     expect look_up_example("--head '4.250 m' --opening '0.750 m'").stdout.starts_with("38.769 m3/s")
     expect run_command(build_example).exit_code == 0
-    expect lines_of("rating/report.txt").size == earlier.size + 2
+    expect written("rating/report.txt") == current
   })
 }
 
@@ -676,6 +679,7 @@ test "on drawn gates, the copies are byte for byte the inputs, and build the sam
 // Writes the folder as a version that kept no copies did.
 fn write_earlier_version(rating: Str) {
   _ = run_command("build other.txt tests.csv --out earlier")
+  write_file("earlier/report.txt", earlier_report("earlier"))
   for name in ["table.txt", "lookup.csv", "report.txt"] {
     sections = written("earlier/{name}").split_text("\n\n").map(section => Text(section))
     write_file(
@@ -696,12 +700,10 @@ test "an earlier version's folder can be built into, and then has copies" with s
   })
 }
 
-// Checks that a build is refused because of this file, and leaves the folder as it was.
+// Checks that a build is refused because the report doesn't list this file, or isn't there.
 fn expect_spared(name: Str) {
-  before = files_in("rating")
-  expect run_command(build_example)
-    == failure(3, "rating can't be replaced, since it holds {name}, which no build wrote")
-  expect files_in("rating") == before
+  has_report = read_file("rating/report.txt") is not none
+  expect_refused(refusal("{name}, {if has_report { unlisted } else { unchecked }}", not has_report))
 }
 
 test "someone's own input isn't taken for a copy, even if the table was built from it"
@@ -735,10 +737,37 @@ test "a copy may be missing, but one without its own report isn't replaced" with
     write_file("rating/report.txt", written("unrelated/report.txt"))
     if name == "gate.txt" { expect_spared(name) }
 
-    // An editor has changed this one's line endings, and added a note.
-    write_file("rating/report.txt", written("earlier/report.txt").replace("\n", "\r\n") + "Seen.")
+    // An editor has changed this earlier version's line endings, and added a note.
+    write_file("rating/report.txt", earlier_report("earlier").replace("\n", "\r\n") + "Seen.")
     expect run_command(build_example).exit_code == 0
     _ = expect_copies("rating", example_gate, example_tests)
+  })
+}
+
+test "an earlier version's table and lookup are replaced unchecked, but its copies aren't"
+    with scenarios {
+  with_tool(() => {
+    // This gate's name quotes a line that only a newer report has.
+    quoted = each("OUTPUTS", "{"0".repeat(64)}  table.txt")
+    write_file("other.txt", text_of(example_gate).replace("Example Dam, gate 2", quoted))
+    _ = run_command("build other.txt tests.csv --out rating")
+    write_file("rating/report.txt", earlier_report("rating"))
+    name = each("table.txt", "lookup.csv", "gate.txt", "tests.csv")
+    write_file("rating/{name}", written("rating/{name}") + "\n")
+    if name is "gate.txt" | "tests.csv" {
+      expect_spared(name)
+    } else {
+      expect run_command(build_example).exit_code == 0
+    }
+  })
+}
+
+test "any file but the report may be moved out, and the folder is then replaced" with scenarios {
+  with_tool(() => {
+    _ = run_command(build_example)
+    whole = files_in("rating")
+    remove_file("rating/" + each("table.txt", "lookup.csv", "gate.txt", "tests.csv"))
+    expect run_command(build_example).exit_code == 0 and files_in("rating") == whole
   })
 }
 
@@ -763,6 +792,8 @@ fn refusal(file: Str, is_report_at_fault: Bool = false) -> CommandResult {
   )
 }
 
+const a_stranger = "which isn't one of a build's five files"
+const an_input = "which is an input of this build"
 const unlisted = "which has no matching checksum in report.txt, and may have been edited"
 const altered = "which isn't as a build wrote it"
 const unchecked = "and no report.txt to check it against"
@@ -869,9 +900,9 @@ test "a folder isn't built into from its own copies" with scenarios {
     _ = run_command(build_example)
     before = files_in("rating")
     expect run_command("build rating/gate.txt tests.csv --out rating")
-      == failure(3, "rating can't be replaced, since it holds rating/gate.txt")
+      == refusal("rating/gate.txt, {an_input}")
     expect run_command("build other.txt ./rating/tests.csv --out rating")
-      == failure(3, "rating can't be replaced, since it holds ./rating/tests.csv")
+      == refusal("./rating/tests.csv, {an_input}")
     expect files_in("rating") == before
   })
 }
@@ -1302,5 +1333,7 @@ test "damaged input is built or refused, and never crashes" (
     built.findings,
     built.deviation,
     Inputs { gate, tests },
+    "a table",
+    "a lookup",
   ).contains("NaN")
 }

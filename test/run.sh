@@ -48,9 +48,11 @@ cp gate.txt gone
 { rm gone; expect_exit 0 "$PROGRAM" build /dev/fd/3 tests.csv --out rating; } 3< gone
 cmp gate.txt rating/gate.txt
 
-# The report's checksums are the copies', and the copies build the same folder.
+# The report's checksums are the other files' and its own, and the copies build the same folder.
 (cd rating; grep -E '^[0-9a-f]{64}  ' report.txt | sha256sum -c) > out
-printf 'gate.txt: OK\ntests.csv: OK\n' | diff - out
+printf 'gate.txt: OK\ntests.csv: OK\ntable.txt: OK\nlookup.csv: OK\n' | diff - out
+seal=$(sed '$d' rating/report.txt | sha256sum | cut -d' ' -f1)
+[ "$(tail -n 1 rating/report.txt)" = "The SHA-256 checksum of all the lines above is $seal" ]
 expect_exit 0 "$PROGRAM" build rating/gate.txt rating/tests.csv --out again
 diff -r rating again
 

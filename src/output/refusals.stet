@@ -1,4 +1,4 @@
-// Tells the engineer why no table was built, and what to look at.
+// Tells the engineer why no table was built or saved, and what to look at.
 pub module
 
 import /src/fitting/field_tests { Outvoted }
@@ -6,6 +6,7 @@ import /src/fitting/fit { NoFit, Outcome }
 import /src/fitting/ranges { OutOfRange }
 import /src/hydraulics/checks { Flaw }
 import /src/units/length
+import ./folder { Occupied }
 import ./report
 
 pub fn no_fit(failure: NoFit) -> Text {
@@ -65,4 +66,22 @@ pub fn flaw(found: Flaw) -> Text {
     :jumps =>
       "the two sides of a regime boundary differ by more than {checks.tolerance} m3/s, {place}"
   }
+}
+
+pub fn occupied(out: Str, found: Occupied) -> Text {
+  why = match found.reason {
+    :stranger => "which isn't one of a build's five files"
+    :link => "which is a link"
+    :input => "which is an input of this build"
+    :no_report => "and no report.txt to check it against"
+    :altered => "which isn't as a build wrote it"
+    :unlisted => "which has no matching checksum in report.txt, and may have been edited"
+  }
+
+  // Once the report is gone, whatever is left would be refused too.
+  leaves_no_report =
+    found.reason == :no_report or (found.reason == :altered and found.name == "report.txt")
+  others = if leaves_no_report { ", with the folder's other files" } else { "" }
+  "{out} can't be replaced, since it holds {found.name}, {why}\n"
+    + "Move it out{others}, or build elsewhere."
 }

@@ -10,7 +10,7 @@ import /src/hydraulics/flow { Model }
 import /src/hydraulics/regime { Regime }
 import /src/lookup/accuracy { Deviation }
 import /src/units/length
-import ./copies { Inputs }
+import ./checksums { Inputs }
 import ./printed_table
 
 pub table explain(reason: Reason) -> Str {
@@ -30,17 +30,21 @@ pub fn text(
   findings: Findings,
   deviation: Deviation,
   inputs: Inputs,
+  table_text: Str,
+  lookup_text: Str,
 ) -> Text {
-  [
+  sections = [
     printed_table.title("Rating report", name),
     settings_section(fitted.model, limit, allowed),
     inputs_section(inputs),
+    outputs_section(table_text, lookup_text),
     coefficients_section(fitted),
     checks_section(findings),
     lookup_section(deviation),
     residuals_section(fitted),
     set_aside_section(fitted.outcomes),
-  ].join("\n")
+  ]
+  checksums.sealed(sections.join("\n") + "\n")
 }
 
 fn settings_section(model: Model, limit: OutlierLimit, allowed: CoefficientRanges) -> Text {
@@ -61,8 +65,18 @@ fn inputs_section(inputs: Inputs) -> Text {
   """
     INPUTS
     The table was built from the gate file and the test file that have these SHA-256 checksums.
-    {copies.checksum_line(:gate, inputs.gate)}
-    {copies.checksum_line(:tests, inputs.tests)}
+    {checksums.line_for(:gate, inputs.gate)}
+    {checksums.line_for(:tests, inputs.tests)}
+
+    """
+}
+
+fn outputs_section(table_text: Str, lookup_text: Str) -> Text {
+  """
+    {checksums.outputs_heading}
+    The table and the lookup were written with these SHA-256 checksums.
+    {checksums.line_for(:printed_table, table_text)}
+    {checksums.line_for(:lookup, lookup_text)}
 
     """
 }

@@ -13,7 +13,7 @@ fn report_on(points: [Measurement]) -> Text {
   deviation = Deviation { head: 0.25, opening: 0.75, difference: 0.963 }
   inputs = Inputs { gate: "a gate\n", tests: "its tests\n" }
   fitted = fit.fit(sample_gate, default_band, 10, points)
-  text("Gate 2", 10, default_ranges, fitted, findings, deviation, inputs)
+  text("Gate 2", 10, default_ranges, fitted, findings, deviation, inputs, "a table\n", "a lookup\n")
 }
 
 // A and B are at one point, so they're rated at their geometric mean, which is 52.5.
@@ -42,6 +42,11 @@ test "the report has each test's residual, and the reason for each one that's se
     The table was built from the gate file and the test file that have these SHA-256 checksums.
     90f012e092f0e07cb0c47e1af6219dbf03de7437e99c7b5af5f5aeda9be51a7c  gate.txt
     45db19f7db4e713ca3c03fc3547500e3499695590607f606034c76601a99ddd1  tests.csv
+
+    OUTPUTS
+    The table and the lookup were written with these SHA-256 checksums.
+    b50f2706cc3249c0c9fb8e977fae6cb7f77d09f6e1fafc98c4f5321f7527472f  table.txt
+    00c7477226906ac2c0f3e4f87cb33a9459e0b7bf1f870b090d09d2093b3e9058  lookup.csv
 
     COEFFICIENTS
     Regime     Coefficient  Tests used  RMS residual  Heads tested
@@ -74,10 +79,13 @@ test "the report has each test's residual, and the reason for each one that's se
     E  the opening is outside the gate's travel
     F  the measured discharge isn't above zero
 
+    The SHA-256 checksum of all the lines above is c36535f11959df3c22cd7666dba84273b26f4042e3eec293f01105724211639f
+
     """
 }
 
-expect report_on([point("A", 2, 3, 50.0), point("B", 5, 1, 56.0)]).ends_with("SET ASIDE\nNone.\n")
+expect section(report_on([point("A", 2, 3, 50.0), point("B", 5, 1, 56.0)]), "SET ASIDE")
+  == [["None."]]
 
 // The lines of one section below its heading, each as its cells, which are two or more spaces
 // apart.
