@@ -41,7 +41,10 @@ None.
 - Any of the five files but the report may be missing, and a folder may be empty.
 - A refused folder's message names one file. An input comes first, then a link or a stranger, then a
   missing or changed report, then the other files in the order of their names.
-- Any change to a file counts as an edit, even to its line endings. Its times and permissions don't.
+- A folder is also refused if a program has one of its files open for writing, where the system can
+  tell, or if a file is added or changed while the folder is being checked. That last look goes by
+  sizes and times.
+- Any change to a file counts as an edit, even to its line endings. A new time or mode doesn't.
 - A report is taken for an earlier version's if it has no OUTPUTS heading, no checksum of a table or a
   lookup, and no checksum of its own. A report from which all of those were deleted passes for one.
 - An earlier version's table, lookup or report is known by its name, its first words and its fixed

@@ -39,6 +39,16 @@ expect_text err 'no such file or folder'
 expect_exit 0 "$PROGRAM" --help
 expect_text out usage
 
+# What a program writes to a file that it has open would be lost with the old folder.
+{ expect_exit 3 "$PROGRAM" build gate.txt tests.csv --out rating; } 3>> rating/table.txt
+expect_text err 'holds table.txt, which a program has open for writing'
+
+# A name may be too long to be part of the unfinished tree's.
+long=$(printf '%0255d' 0)
+expect_exit 0 "$PROGRAM" build gate.txt tests.csv --out "$long"
+diff -r rating "$long"
+rm -r "$long"
+
 # An input may be a pipe, which is what a shell gives for <(command).
 cat tests.csv | expect_exit 0 "$PROGRAM" build gate.txt /dev/fd/3 --out rating 3<&0 < /dev/null
 cmp tests.csv rating/tests.csv

@@ -76,6 +76,8 @@ pub fn occupied(out: Str, found: Occupied) -> Text {
     :no_report => "and no report.txt to check it against"
     :altered => "which isn't as a build wrote it"
     :unlisted => "which has no matching checksum in report.txt, and may have been edited"
+    :open => "which a program has open for writing"
+    :just_changed => "which was added or changed during the build"
   }
 
   // Once the report is gone, whatever is left would be refused too.
