@@ -1100,6 +1100,75 @@ test "an order of zero shuts the gates, even those that are dry" with scenarios 
   })
 }
 
+// This gate's sill is at 217.000 m, and its table reaches down to neither that nor a shut gate.
+const high_gate = """
+  head,level,m3/s at 0.250 m,m3/s at 0.500 m,m3/s at 1.000 m,m3/s at 2.000 m
+  0.500 m,217.500 m,4.262,6.576,6.576,6.576
+  1.000 m,218.000 m,6.326,11.960,18.600,18.600
+  1.500 m,218.500 m,7.866,15.131,28.003,34.170
+  """
+
+test "a dry gate passes nothing, and keeps its number, at its lowest setting or its hold"
+    with scenarios {
+  with_gates(() => {
+    write_file("high.csv", high_gate)
+    order = "--level '216.650 m' --discharge '70 m3/s' --step '0.100 m'"
+    expect run_release(
+      "high.csv a.csv a.csv high.csv {order} --hold '3=0.325 m' --hold '4=1.000 m'"
+    )
+      == answered("""
+        68.446 m3/s of 70.000 m3/s ordered, at a level of 216.650 m
+
+        Gate      Head  Opening    m3/s
+           1  -0.350 m  0.300 m   0.000
+           2   4.250 m  1.000 m  51.062
+           3   4.250 m  0.325 m  17.384  held
+           4  -0.350 m  1.000 m   0.000  held
+
+        Gate 2 at 1.100 m would make it 72.877 m3/s.
+        """)
+    expect run_release("a.csv b.csv --level '215.000 m' --discharge '20 m3/s'") == answered("""
+      19.990 m3/s of 20.000 m3/s ordered, at a level of 215.000 m
+
+      Gate      Head  Opening    m3/s
+         1   2.600 m  0.489 m  19.990
+         2  -0.650 m  0.000 m   0.000
+
+      Gate 1 at 0.490 m would make it 20.030 m3/s.
+      """)
+  })
+}
+
+test "a dry gate still needs a setting or a hold in its table, and has no lookup" with scenarios {
+  with_gates(() => {
+    write_file("high.csv", high_gate)
+    gates = "a.csv high.csv --level '216.650 m' --discharge '70 m3/s'"
+    no_setting = run_release("{gates} --step '3.000 m'")
+    expect no_setting.exit_code == 2
+      and no_setting.stderr.contains("gate 2 (high.csv) has no setting")
+    held = run_release("{gates} --hold '2={each("0.249", "2.001")} m'")
+    expect held.exit_code == 1
+    expect held.stderr.contains("the held opening is outside the table of gate 2 (high.csv)")
+    expect run_command("lookup high.csv --level '216.650 m' --opening '1.000 m'").exit_code == 1
+  })
+}
+
+test "a release is refused if every gate is dry, or the water is at a sill that no row covers"
+    with scenarios {
+  with_gates(() => {
+    write_file("high.csv", high_gate)
+    for level in ["212.399", "217.000", "217.499"] {
+      order = "--level '{level} m' --discharge '0 m3/s' {each("", "--hold '1=9.000 m'")}"
+      expect run_release("high.csv a.csv {order}") == failure(1, """
+        the level is outside the table of gate 1 (high.csv), which covers
+          levels    217.500 m to 218.500 m
+          heads     0.500 m to 1.500 m
+          openings  0.250 m to 2.000 m
+        """)
+    }
+  })
+}
+
 test "an order that the gates can't meet exits with 1, and gives both totals" with scenarios {
   with_gates(() => {
     reach = "than the gates can release at this level, which is from"
