@@ -73,6 +73,7 @@ fn DrawnGate.gate(self) -> Gate {
 
 fn looked_up(gate: Gate, opening: Length) -> Discharge {
   head = gate.head else panic("a drawn gate has a head")
+  if head < 0 { return 0 }
   interpolation.look_up(gate.rating.value, head, opening)?.discharge else panic("it's in the table")
 }
 
@@ -135,5 +136,36 @@ test "on drawn gates, every order gets what raising them a step at a time gives"
 
   for order in Int(least)..=Int(most) {
     expect allocate(gates, millimetres(step), order) == step_by_step(gates, step, order)
+  }
+}
+
+test "dry gates anywhere among drawn ones pass nothing, and change no other gate's opening" (
+  drawn: DrawnGates,
+  dry: [(u8, DrawnGate)],
+  step: DrawnStep,
+) {
+  wet = drawn.map(gate => gate.gate())
+  var gates = copy wet
+  for (place, gate) in dry.first_items(3) {
+    gates.insert(Int(place) % (gates.size + 1), Gate {
+      ..gate.gate(),
+      head: millimetres(-1 - gate.head),
+    })
+  }
+
+  settings = wet.map(gate => choices(gate, step))
+  least = sum_at(wet, settings.map(each => each[0]))
+  most = sum_at(wet, settings.map(each => each[each.size - 1]))
+  expect allocate(gates, millimetres(step), most + 1) fails OutOfReach { least, most }
+  for order in Int(least)..=Int(most) {
+    release = allocate(gates, millimetres(step), order)
+    expect release == step_by_step(gates, step, order)
+    expect release.positions.filter(gate => gate.head >= 0)
+      == allocate(wet, millimetres(step), order).positions
+    for at, gate in release.positions {
+      if gate.head < 0 {
+        expect gate.discharge == 0 and gate.opening == choices(gates[at], step)[0]
+      }
+    }
   }
 }
