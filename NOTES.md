@@ -18,7 +18,7 @@ None.
 10. When a build succeeds, each line after the test file's header that has a cell filled in is one
     test in the report.
 11. A release's total is never above the order, and is the sum of what `lookup` gives at the printed
-    openings.
+    openings, for the gates that aren't dry.
 12. With all else the same, a larger order never sets any gate lower.
 13. A folder's copies are the very inputs that its table was built from, even after a crash or a full
     disk.
@@ -86,6 +86,9 @@ None.
   rules.
 - The table may go beyond the heads that were tested. The report gives their range for each regime.
 - `release --head` with sills that differ is a mistake, with 2.
+- A gate whose sill is just at the level isn't dry, so its table has to have a head of 0.000 m. A release
+  is also refused if a dry gate's head is too far below zero for a length to hold, about 9e15 m.
+- If every gate is dry, the refusal is of gate 1's level, whatever the order and the holds.
 - An order may have leading zeros, and needs a digit on each side of a decimal point. Neither it nor a
   total has a limit, so an order of any size that the gates can't meet is refused with 1.
 - A step and a held opening are written like any other length. A negative held opening is outside the

@@ -1086,7 +1086,8 @@ test "a release has no last line if no gate could rise" with scenarios {
   })
 }
 
-test "an order of zero shuts the gates, even those that are dry" with scenarios {
+test "an order of zero shuts the gates, even one whose sill is level with the water"
+    with scenarios {
   with_gates(() => {
     expect run_release("b.csv a.csv --level '215.650 m' --discharge '0 m3/s'") == answered("""
       0.000 m3/s of 0.000 m3/s ordered, at a level of 215.650 m
@@ -1185,7 +1186,7 @@ test "an order that the gates can't meet exits with 1, and gives both totals" wi
 
 test "a level outside a gate's table exits with 1, and names the first such gate" with scenarios {
   with_gates(() => {
-    expect run_release("a.csv b.csv {each("", "c.csv")} --level '215.000 m' --discharge '20 m3/s'")
+    expect run_release("a.csv b.csv {each("", "c.csv")} --level '217.151 m' --discharge '20 m3/s'")
       == failure(1, """
         the level is outside the table of gate 2 (b.csv), which covers
           levels    215.650 m to 217.150 m
@@ -1267,7 +1268,7 @@ test "every gate may be held, even one that's clear of the water or has no setti
 test "a held opening outside its table is named before a later gate's level" with scenarios {
   with_gates(() => {
     hold = "--hold '1={each("5.001", "-0.001")} m'"
-    expect run_release("a.csv b.csv --level '215.000 m' --discharge '9999 m3/s' {hold}")
+    expect run_release("a.csv b.csv --level '217.151 m' --discharge '9999 m3/s' {hold}")
       == failure(1, """
         the held opening is outside the table of gate 1 (a.csv), which covers
           levels    212.400 m to 220.400 m
@@ -1309,13 +1310,14 @@ test "a printed total is the sum of the lookups, and a larger order sets no gate
   shares: [Share; 2],
 ) with scenarios {
   with_gates(() => {
-    files = ["c.csv", "b.csv", "a.csv", "a.csv"]
+    write_file("high.csv", high_gate)
+    files = ["c.csv", "b.csv", "a.csv", "high.csv", "a.csv"]
     level = "--level '{metres(212_400 + head)}'"
     gates = "{files.join(" ")} {level} --step '{metres(step)}' --hold '3={metres(held)}'"
     reach = run_release("{gates} --discharge '9999 m3/s'").stderr.words().list().last_items(5)
     (least, most) = (thousandths(reach[0]), thousandths(reach[3]))
 
-    var earlier = [0, 0, 0, 0]
+    var earlier = [0; 5]
     for share in shares.sorted() {
       order = least + (most - least) * share / 1000
       outcome = run_release("{gates} --discharge '{metres(order)}3/s'")
@@ -1325,7 +1327,13 @@ test "a printed total is the sum of the lookups, and a larger order sets no gate
       for at, file in files {
         cells = lines[3 + at].words().list()
         found = run_command("lookup {file} {level} --opening '{cells[3]} m'")
-        expect found.stdout.starts_with("{cells[5]} m3/s at a head of {cells[1]} m")
+        if file == "high.csv" {
+          expect "{cells[1]} m" == metres(212_400 + head - 217_000) and cells[5] == "0.000"
+          expect found.exit_code == 1
+        } else {
+          expect found.stdout.starts_with("{cells[5]} m3/s at a head of {cells[1]} m")
+        }
+
         expect thousandths(cells[3]) >= earlier[at]
         earlier[at] = thousandths(cells[3])
         sum += thousandths(cells[5])

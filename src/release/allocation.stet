@@ -32,6 +32,17 @@ pub fn allocate(gates: [Gate], step: Step, order: Total) -> Release {
       and every at, gate in gates { is_placed(gate, step, result.positions[at]) }
   }
 
+  // A dry gate is never opened for nothing, and is never counted on for water.
+  claim if succeeds {
+    every at, position in result.positions {
+      if position.head < 0 {
+        position.discharge == 0 and every other: Length {
+          if allows(gates[at], step, other) { position.opening <= other }
+        }
+      }
+    }
+  }
+
   // The gates stop short of the order only for a step that would overshoot it.
   claim if succeeds {
     if result.next is some(next) {
@@ -63,8 +74,8 @@ pub fn allocate(gates: [Gate], step: Step, order: Total) -> Release {
   Release { positions, total: total_at(hoists, stage), next }
 }
 
-// The gate passes what `lookup` gives at an opening that it may have, and no lower one passes as
-// much.
+// The gate passes what `lookup` gives, or nothing if it's dry, at an opening that it may have. No
+// lower one passes as much.
 pub spec fn is_placed(gate: Gate, step: Step, position: Position) -> Bool {
   gate.head == position.head
     and position.is_held == (gate.held is not none)
@@ -78,7 +89,8 @@ pub spec fn is_placed(gate: Gate, step: Step, position: Position) -> Bool {
 }
 
 spec fn can_be_set(gates: [Gate], step: Step) -> Bool {
-  every gate in gates { gate.travel(step) is not none and is_in_table(gate) }
+  (every gate in gates { gate.travel(step) is not none and is_in_table(gate) })
+    and (gates.size == 0 or any gate in gates { gate.head is some(head) and head >= 0 })
 }
 
 spec fn least_of(gates: [Gate], step: Step) -> Int {
@@ -123,6 +135,10 @@ fn hoists_of(gates: [Gate], step: Step) -> List<Hoist> {
   for at, gate in gates {
     if gate.travel(step) is none { fail NoSetting { gate: at } }
   }
+
+  // With every gate dry, the level is outside every table.
+  has_water = gates.any(gate => gate.head is some(head) and head >= 0)
+  if not has_water and not gates.is_empty() { fail Outside { gate: 0, reading: :level } }
 
   var hoists = List<Hoist>()
   for at, gate in gates {

@@ -10,9 +10,10 @@ import ./search
 // How far a hoist moves at a time.
 pub type Step = Length where it > 0
 
+// A gate with a negative head is dry, since its sill is above the water.
 pub data Gate {
   rating: Frozen<Rating>,
-  head: Length?,  // This is none if the level is so far from the sill that no table could cover it.
+  head: Length?,  // This is none if the level is too far from the sill for a length to hold.
   held: Length?,
 }
 
@@ -22,15 +23,18 @@ pub spec fn allows(gate: Gate, step: Step, opening: Length) -> Bool {
   covers(gate.rating.openings, opening) and opening.units % step.units == 0
 }
 
+// The table covers all that it has to, which doesn't include a dry gate's head.
 pub spec fn is_in_table(gate: Gate) -> Bool {
   gate.head is some(head)
-    and covers(gate.rating.heads, head)
+    and (head < 0 or covers(gate.rating.heads, head))
     and if gate.held is some(held) { covers(gate.rating.openings, held) } else { true }
 }
 
 // The litres per second that `lookup` gives for the gate at this opening, or -1 if it gives none.
+// A dry gate passes nothing.
 pub spec fn rated(gate: Gate, opening: Length) -> Int {
   head = gate.head else return -1
+  if head < 0 { return 0 }
   interpolation.look_up(gate.rating.value, head, opening)?.discharge.units else -1
 }
 
@@ -62,7 +66,7 @@ internal fn Gate.travel(self, step: Step) -> Travel? {
   Travel { lowest: millimetres(fewest * step.units), highest: millimetres(most * step.units) }
 }
 
-// A gate whose table covers its head and all of its travel.
+// A gate whose table covers all of its travel, and its head unless it's dry.
 internal type Hoist {
   pub readonly gate: Gate,
   pub readonly head: Length,
@@ -81,7 +85,7 @@ internal fn Hoist.new(gate: Gate, step: Step) -> Hoist {
 
   travel = gate.travel(step) else panic("a gate that has no setting was refused earlier")
   head = gate.head else fail Uncovered.level
-  if gate.rating.heads.bracket(head) is none { fail Uncovered.level }
+  if head >= 0 and gate.rating.heads.bracket(head) is none { fail Uncovered.level }
   if gate.held is some(opening) and gate.rating.openings.bracket(opening) is none {
     fail Uncovered.held_opening
   }
@@ -104,6 +108,7 @@ internal fn Hoist.discharge(self, steps: Int) -> Discharge {
   claim never panics
   claim result.units == rated(@gate, @opening(steps))
 
+  if @head < 0 { return 0 }
   found = interpolation.look_up(@gate.rating.value, @head, @opening(steps))
     else panic("the table covers the head and the travel")
   found.discharge
@@ -142,7 +147,7 @@ pub proof fn wider_passes_no_less(gate: Gate, opening: Length, wider: Length) {
   require covers(gate.rating.openings, opening), covers(gate.rating.openings, wider)
   claim 0 <= rated(gate, opening) <= rated(gate, wider)
 
-  if gate.head is some(head) {
+  if gate.head is some(head) and head >= 0 {
     interpolation.lookups_never_fall(gate.rating.value, head, opening, head, wider)
   }
 }
