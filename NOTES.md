@@ -50,8 +50,10 @@ None.
 - An earlier version's table, lookup or report is known by its name, its first words and its fixed
   headings and phrases, so quoting one of them isn't enough. A gate.txt or tests.csv beside it still
   needs its checksum there.
-- The new files get default permissions, whatever the old ones or the inputs had. A build that's killed
-  may leave .partial-tree-of-NAME beside the folder, and the next one removes it.
+- An earlier version's copies are judged like any other inputs. If they have a row that starts with #,
+  or outvoted field tests, building from them is refused, and never gives a different table.
+- A build that's killed may leave .partial-tree-of-NAME beside the folder, and the next one removes it.
+  If the folder itself was left missing, it first puts the old one back.
 - A refused build writes nothing. Too few or disagreeing tests are named first, then each coefficient
   that's out of range, then each regime whose field tests are outvoted, then a falling discharge. The
   first three list what became of each test.
@@ -82,9 +84,7 @@ None.
   interpolations.
 - A lookup interpolates straight across the band's edges, with no limit on how far it is from the
   formulas.
-- A lookup.csv that was edited, or cut off at the end of a row, is accepted if it still keeps a table's
-  rules.
-- The table may go beyond the heads that were tested. The report gives their range for each regime.
+- A lookup.csv that was cut off at the end of a row is accepted if it still keeps a table's rules.
 - `release --head` with sills that differ is a mistake, with 2.
 - A gate whose sill is just at the level isn't dry, so its table has to have a head of 0.000 m. A release
   is also refused if a dry gate's head is too far below zero for a length to hold, about 9e15 m.

@@ -101,3 +101,7 @@ The code hasn't changed since the review above, so its bug and its questions sti
 4. **Should a gate whose sill is above the water stop a release?** With sills at 217.000 m and 212.400 m, a
    release at a level of 216.650 m is refused, even with the dry gate held shut. No table can cover a
    negative head, and leaving that gate out renumbers those after it in the answer and in `--hold`.
+
+## Since those reviews
+The owner had the first review's bug and its question 1 mended, and the second's questions 2 to 4. The
+other findings are accepted, and are in README.md under "Limits".
