@@ -1,5 +1,6 @@
 const header = "id,source,head,opening,discharge\n"
 const one_line = "a quoted cell isn't closed, and each test must be on one line"
+const commented = "a row can't start with #, so delete the row or the #"
 
 fn mistake_in(text: Str) -> Text {
   _ = parse(text) catch mistake { return "{mistake.line else 0}: {mistake.message}" }
@@ -46,7 +47,9 @@ test "other columns never change which tests are read" (others: [Other]) {
   var writer = csv.Writer.for_programs(',')
   for row in rows { writer.write_row(row) }
   text = writer.take_text()
-  if others.any(other => other.words.has('\n') or other.words.has('\r')) {
+  if unicode.trim(rows[1][0].cut('\n').0).starts_with("#") {
+    expect mistake_in(text) == "2: {commented}"
+  } else if others.any(other => other.words.has('\n') or other.words.has('\r')) {
     expect mistake_in(text) == "2: {one_line}"
   } else {
     expect parse(text) == parse(plain)
@@ -103,8 +106,6 @@ test "each line that's filled in is one test, or the first open quote is named" 
   }
 }
 
-const commented = "a row can't start with #, so delete the row or the #"
-
 // How a person may start a row, and whether its first cell then starts with #.
 table Start    | before: Str | after: Str | is_commented: Bool {
   plain        | ""          | ""         | false
@@ -137,6 +138,8 @@ test "the first row that starts with # is named, whichever column comes first" (
     expect parse(text).size == starts.size
   }
 }
+
+expect mistake_in("notes,{header}#,F1,field,5.000 m,1.000 m,56 m3/s") == "2: {commented}"
 
 test "no quote hides a line, whichever cells have one and however the lines end" {
   var text = "id,source,head,opening,discharge,notes\n"
