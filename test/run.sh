@@ -70,9 +70,11 @@ diff -r rating again
 for target in ../gate.txt ../rating/gate.txt ../missing table.txt gate.txt; do
   rm again/gate.txt
   ln -s "$target" again/gate.txt
-  expect_exit 3 "$PROGRAM" build rating/gate.txt rating/tests.csv --out again
-  printf '%s\n' "spillway: again can't be replaced, since it holds gate.txt, which is a link" \
-    'Move it out, or build elsewhere.' | diff - err
+  for gate in rating/gate.txt again/gate.txt; do
+    expect_exit 3 "$PROGRAM" build "$gate" rating/tests.csv --out again
+    printf '%s\n' "spillway: again can't be replaced, since it holds gate.txt, which is a link" \
+      'Move it out, or build elsewhere.' | diff - err
+  done
   [ "$(readlink again/gate.txt)" = "$target" ]
 done
 rm again/gate.txt
