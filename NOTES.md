@@ -39,8 +39,9 @@ None.
   anything but a build's five files. The folder above it must exist.
 - So a folder can't be rebuilt in place from its own copies, and a copy that was edited isn't replaced.
 - Any of the five files but the report may be missing, and a folder may be empty.
-- A refused folder's message names one file. An input comes first, then a link or a stranger, then a
-  missing or changed report, then the other files in the order of their names.
+- A refused folder's message names one file. A link comes first, even before a mistake in the inputs.
+  Then come an input, a file that no build would write, a missing or changed report, and the other files
+  in the order of their names.
 - A folder is also refused if a program has one of its files open for writing, where the system can
   tell, or if a file is added or changed while the folder is being checked. That last look goes by
   sizes and times.

@@ -66,6 +66,8 @@ pub fn build(plan: Plan, measurements: [Measurement]) -> Built {
 
   fitted = fit.fit(plan.gate, plan.band, plan.outlier_limit, measurements)
   ranges.check(fitted, plan.coefficient_ranges)
+
+  // The check goes by the verdicts, and the claims by the tests' own readings.
   prove field_tests.is_outvoted(:weir, fitted.outcomes) == not fit.heeds_field_tests(fitted, :weir)
   prove field_tests.is_outvoted(:orifice, fitted.outcomes)
     == not fit.heeds_field_tests(fitted, :orifice)

@@ -144,6 +144,11 @@ fn build(gate: cli.File, tests: cli.File, out: cli.File) {
     }
   }
 
+  // This comes first, since an input can't be read through a link that leads out of the folder.
+  if folder.first_link(out.path()) is some(link) {
+    fail Failure.not_saved(refusals.occupied(out.text(), link))
+  }
+
   // Each input is read just once, since it may be a pipe, or be edited while the build runs.
   gate_text = read_text(gate.path())
   plan = gate_file.parse(gate_text) catch Mistake(e) { fail bad_file(gate.text(), e) }

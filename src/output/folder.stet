@@ -101,6 +101,13 @@ pub fn holds(folder: Path, file: Path) -> Bool {
   entries_in(folder).any(entry => entry.stat.is_same_file(stat))
 }
 
+// A folder that can't be listed has none, and is left for `save` to report.
+pub fn first_link(folder: Path) -> Occupied? {
+  entries = entries_in(folder) catch _ { return none }
+  link = try entries.first_where(entry => entry.stat.kind == :link)
+  Occupied { name: link.name, reason: :link }
+}
+
 fn entries_in(folder: Path) -> List<io.Entry> {
   io.list(folder) catch io.Error { reason: :missing, .. } { [] }
 }
