@@ -1345,6 +1345,7 @@ test "a printed total is the sum of the lookups, and a larger order sets no gate
 }
 
 test "whatever fails, the folder is the old build or the new one" with scenarios {
+  set_time_limit(120s)
   with_tool(() => {
     _ = run_command(build_example)
     check_all_or_nothing("build other.txt other.csv --out rating")
@@ -1353,6 +1354,7 @@ test "whatever fails, the folder is the old build or the new one" with scenarios
 
 test "whatever fails, an earlier version's folder gets the new table and its copies, or neither"
     with scenarios {
+  set_time_limit(120s)
   with_tool(() => {
     write_earlier_version("rating")
     check_all_or_nothing(build_example)
