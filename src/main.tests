@@ -5,16 +5,14 @@ import server/scenarios {
 }
 import sim
 import ./reference { Dam, metres }
-
-const example_gate: [u8] = embed "../example/gate.txt"
-const example_tests: [u8] = embed "../example/tests.csv"
-const build_example = "build gate.txt tests.csv --out rating"
-
-fn text_of(bytes: [u8]) -> Text { bytes.utf8() else panic("the examples are text") }
+import ./tests/helpers {
+  answered, build_example, example_gate, example_tests, failure, lines_of, look_up_example, text_of,
+  written,
+}
 
 // Runs a test's commands on a machine that has the example, and another gate and its tests.
 // That gate needs more than another width to get another table, since the fit absorbs a width.
-fn with_tool(scene: fn()) {
+pub fn with_tool(scene: fn()) {
   scenarios.run(main, autostart: false, () => {
     write_file("gate.txt", example_gate)
     write_file("other.txt", text_of(example_gate).replace("6.000 m", "5.000 m"))
@@ -22,10 +20,6 @@ fn with_tool(scene: fn()) {
     write_file("other.csv", text_of(example_tests).replace("26.3 m3/s", "26.4 m3/s"))
     scene()
   })
-}
-
-fn failure(exit_code: Int, message: Str) -> CommandResult {
-  CommandResult { exit_code, stderr: "spillway: {message}\n" }
 }
 
 test "a build writes the table, the lookup and the report" with scenarios {
@@ -49,10 +43,6 @@ test "the report's settings show the gate file's ranges" with scenarios {
     expect report.has("Orifice coefficient range  0.90 to 2.00")
   })
 }
-
-fn written(path: Str) -> Text { read_file(path) else panic("the build wrote {path}") }
-
-fn lines_of(path: Str) -> List<Text> { written(path).lines().map(line => Text(line)) }
 
 test "on drawn gates, a build gives what README's method does" (dam: Dam) with scenarios {
   with_tool(() => {
@@ -908,92 +898,6 @@ test "a folder isn't built into from its own copies" with scenarios {
   })
 }
 
-fn look_up_example(reading: Str) -> CommandResult {
-  run_command("lookup rating/lookup.csv {reading}")
-}
-
-test "a lookup by head or by level gives the discharge and the cells around it" with scenarios {
-  with_tool(() => {
-    _ = run_command(build_example)
-    for water in ["--head '4.250 m'", "--level '216.650 m'"] {
-      expect look_up_example("{water} --opening '0.750 m'") == CommandResult {
-        stdout: """
-          38.769 m3/s at a head of 4.250 m and an opening of 0.750 m
-
-             Head  0.500 m  1.000 m
-          4.000 m   25.663   49.432
-          4.500 m   27.286   52.692
-
-          """,
-      }
-    }
-  })
-}
-
-type HeadInTable = Int where 0 <= it <= 8000
-
-test "at any sill, a level gets the answer for its height above the sill" (
-  sill: i32,
-  drawn_head: HeadInTable,
-) with scenarios {
-  with_tool(() => {
-    write_file("gate.txt", text_of(example_gate).replace("212.400 m", metres(sill)))
-    expect run_command(build_example).exit_code == 0
-    for head in [drawn_head, 0, 8000] {
-      by_level = look_up_example("--level '{metres(sill + head)}' --opening '0.750 m'")
-      expect by_level.stdout.contains(" m3/s at a head of {metres(head)} and")
-      expect by_level == look_up_example("--head '{metres(head)}' --opening '0.750 m'")
-    }
-
-    for head in [-1, 8001] {
-      expect look_up_example("--level '{metres(sill + head)}' --opening '0.750 m'")
-        == failure(1, """
-          the reading is outside the table, which covers
-            levels    {metres(sill)} to {metres(Int(sill) + 8000)}
-            heads     0.000 m to 8.000 m
-            openings  0.000 m to 5.000 m
-          """)
-    }
-  })
-}
-
-test "a reading outside the table exits with 1, and gives no discharge" with scenarios {
-  with_tool(() => {
-    _ = run_command(build_example)
-    for reading in [
-      "--head '8.001 m' --opening '1.000 m'",
-      "--head '1.000 m' --opening '5.001 m'",
-      "--level '212.399 m' --opening '1.000 m'",
-      "--level '-9223372036854775.807 m' --opening '1.000 m'",
-    ] {
-      expect look_up_example(reading) == failure(1, """
-        the reading is outside the table, which covers
-          levels    212.400 m to 220.400 m
-          heads     0.000 m to 8.000 m
-          openings  0.000 m to 5.000 m
-        """)
-    }
-  })
-}
-
-test "a lookup with a bad reading or an edited file exits with 2" with scenarios {
-  with_tool(() => {
-    _ = run_command(build_example)
-    expect look_up_example("--head 4.25m --opening '1.000 m'")
-      == failure(2, `--head: write "4.25m" as "4.250 m"`)
-    for water in ["", "--head '4.250 m' --level '216.650 m'"] {
-      expect look_up_example("{water} --opening '1.000 m'")
-        == failure(2, "give either --head or --level")
-    }
-
-    write_file("rating/lookup.csv", written("rating/lookup.csv").replace("310.844", "301.844"))
-    expect look_up_example("--head '1.000 m' --opening '1.000 m'") == failure(
-      2,
-      "rating/lookup.csv: discharge falls as the head rises to 8.000 m, at an opening of 5.000 m",
-    )
-  })
-}
-
 // Runs a test's commands on a machine that has three lookups. a.csv is the example's, b.csv has a
 // higher sill, and c.csv doesn't reach down to a shut gate.
 fn with_gates(scene: fn()) {
@@ -1023,7 +927,6 @@ fn with_gates(scene: fn()) {
 }
 
 fn run_release(arguments: Str) -> CommandResult { run_command("release {arguments}") }
-fn answered(lines: Str) -> CommandResult { CommandResult { stdout: "{lines}\n" } }
 
 test "a release opens the gates evenly, and gives the step that wasn't taken" with scenarios {
   with_gates(() => {
