@@ -6,8 +6,8 @@ import server/scenarios {
 import sim
 import ./reference { Dam, metres }
 import ./tests/helpers {
-  answered, build_example, example_gate, example_tests, failure, lines_of, look_up_example, text_of,
-  written,
+  answered, build_example, build_from, example_rows, two_used, example_gate, example_tests, failure,
+  lines_of, look_up_example, text_of, written,
 }
 
 // Runs a test's commands on a machine that has the example, and another gate and its tests.
@@ -19,160 +19,6 @@ pub fn with_tool(scene: fn()) {
     write_file("tests.csv", example_tests)
     write_file("other.csv", text_of(example_tests).replace("26.3 m3/s", "26.4 m3/s"))
     scene()
-  })
-}
-
-test "a build writes the table, the lookup and the report" with scenarios {
-  with_tool(() => {
-    expect run_command(build_example) == CommandResult {
-      stdout: "Wrote 17 heads by 8 openings to rating. Tests: 10 used, 3 set aside.\n",
-    }
-
-    expect read_file("rating/table.txt")?.starts_with("Rating table: Example Dam, gate 2\n") == true
-    expect read_file("rating/lookup.csv")?.lines().size == 18
-    expect read_file("rating/report.txt")?.contains("F8  its coefficient is beyond") == true
-  })
-}
-
-test "the report's settings show the gate file's ranges" with scenarios {
-  with_tool(() => {
-    write_file("gate.txt", text_of(example_gate) + "orifice coefficient range = 0.9 to 2")
-    expect run_command(build_example).exit_code == 0
-    report = lines_of("rating/report.txt")
-    expect report.has("Weir coefficient range     0.40 to 1.00")
-    expect report.has("Orifice coefficient range  0.90 to 2.00")
-  })
-}
-
-test "on drawn gates, a build gives what README's method does" (dam: Dam) with scenarios {
-  with_tool(() => {
-    write_file("gate.txt", dam.gate_file())
-    write_file("tests.csv", dam.test_file())
-    outcome = run_command(build_example)
-    if dam.would_fall() {
-      expect outcome.exit_code == 1 and outcome.stderr.contains(" fall")
-      expect read_file("rating/table.txt") is none
-      return
-    }
-
-    (heads, openings) = (dam.heads(), dam.openings())
-    grid = "{heads.size} heads by {openings.size} openings"
-    expect outcome
-      == CommandResult { stdout: "Wrote {grid} to rating. Tests: 4 used, 1 set aside.\n" }
-
-    lookup = lines_of("rating/lookup.csv")
-    printed = lines_of("rating/table.txt")[3..]
-    expect lookup.size == heads.size + 1 and printed.size == heads.size + 1
-    expect lookup[0] == "head,level," + openings.map(mark => "m3/s at {metres(mark)}").join(",")
-    expect printed[0].words().list().join(" ")
-      == "Level Head " + openings.map(mark => metres(mark)).join(" ")
-
-    for row, head in heads {
-      cells = lookup[row + 1].split(',').list()
-      expect cells.size == openings.size + 2
-      expect cells[0] == metres(head) and cells[1] == metres(dam.sill + head)
-
-      var expected_line = "{cells[1]} {cells[0]}"
-      for column, opening in openings {
-        cell = cells[column + 2]
-        expect cell.to_float() is some(rated)
-          and (rated - dam.discharge(head, opening)).abs() <= 0.0005 + 1e-7
-        expected_line.add(" {cell} {dam.marker(head, opening)}")
-      }
-
-      expect printed[row + 1].words().list().join(" ") == expected_line
-    }
-
-    report = lines_of("rating/report.txt").map(line => line.words().list().join(" "))
-    expect report.any(line => line.starts_with("free weir 0.{dam.weir}00 2 "))
-    expect report.any(line => line.starts_with("orifice 0.{dam.orifice}00 2 "))
-    expect report.any(line => line.starts_with("Outlier limit {dam.limit}% "))
-    expect report.has("Regime boundaries checked from both sides: {dam.boundary_count()}")
-  })
-}
-
-test "no reading midway between grid points is further out than the report says" (dam: Dam)
-    with scenarios {
-  if dam.would_fall() { return }
-
-  with_tool(() => {
-    write_file("gate.txt", dam.gate_file())
-    write_file("tests.csv", dam.test_file())
-    expect run_command(build_example).exit_code == 0
-    line = lines_of("rating/report.txt").first_where(text => text.starts_with("a head of "))
-      else panic("the report has a lookup section")
-    (place, some(rest)) = line.cut_text(", by ") else panic("it has a difference")
-    stated = rest.cut(' ').0.to_float() else panic("the difference is a number")
-
-    // The cells, the two interpolations and the report each round by up to half a litre per second.
-    slack = 4.0 * 0.0005 + 1e-7
-    errors = dam.midway_errors()
-    for (_, _, actual) in errors { expect actual.abs() <= stated.abs() + slack }
-    expect errors.any(((head, opening, actual)) => {
-      place == "a head of {metres(head)} and an opening of {metres(opening)}"
-        and (actual - stated).abs() <= slack
-    })
-  })
-}
-
-test "a mistake in a file exits with 2, and names its place" with scenarios {
-  with_tool(() => {
-    expect run_command("build x tests.csv --out rating") == failure(2, "x: no such file or folder")
-    write_file("tests.csv", text_of(example_tests).replace("2.480 m", "2.48 m"))
-    expect run_command(build_example)
-      == failure(2, `tests.csv:3: head: write "2.48 m" as "2.480 m"`)
-    write_file("gate.txt", "")
-    expect run_command(build_example) == failure(2, "gate.txt: sill elevation: is missing")
-  })
-}
-
-test "a grid of more than 5000000 cells exits with 2, and gives both counts" with scenarios {
-  with_tool(() => {
-    gate = text_of(example_gate).replace("8.000 m step 0.500 m", "625.000 m step 0.001 m")
-    write_file("gate.txt", gate)
-    expect run_command(build_example)
-      == failure(2, "gate.txt: 625001 heads by 8 openings is more than the limit of 5000000 cells")
-  })
-}
-
-test "ditto marks on two rows are refused, and don't swallow the tests between" with scenarios {
-  with_tool(() => {
-    write_file(
-      "tests.csv",
-      """
-        id,source,head,opening,discharge,notes
-        F1,field,1.250 m,3.000 m,26.3 m3/s,current meter
-        F2,field,2.480 m,4.000 m,71.6 m3/s,"
-        F3,field,3.610 m,5.000 m,128.3 m3/s,ADCP
-        F4,field,4.200 m,0.500 m,26.7 m3/s,"
-        F5,field,5.870 m,1.000 m,60.1 m3/s,ADCP
-        """,
-    )
-    expect run_command(build_example)
-      == failure(2, "tests.csv:3: a quoted cell isn't closed, and each test must be on one line")
-    expect read_file("rating/report.txt") is none
-  })
-}
-
-test "a test that's commented out is refused, and isn't used" with scenarios {
-  with_tool(() => {
-    expect build_from([example_rows("F1 F4"), "#F5,field,5.870 m,1.000 m,70.0 m3/s"])
-      == failure(2, "tests.csv:4: a row can't start with #, so delete the row or the #")
-    expect read_file("rating/report.txt") is none
-  })
-}
-
-test "quoted commas and doubled quotes within a line are read" with scenarios {
-  with_tool(() => {
-    write_file(
-      "tests.csv",
-      [
-        "id,source,head,opening,discharge,notes",
-        `F1,field,1.250 m,3.000 m,26.3 m3/s,"calm, by a 6"" meter"`,
-        `F4,field,4.200 m,0.500 m,26.7 m3/s,""""`,
-      ].join("\n"),
-    )
-    expect run_command(build_example) == CommandResult { stdout: two_used }
   })
 }
 
@@ -213,15 +59,6 @@ test "a refused build exits with 1, says why, and leaves the earlier one alone" 
     expect build_with("B,field,5.000 m,1.000 m,90 m3/s").exit_code == 0
   })
 }
-
-// Builds the example's gate, with more settings, from these rows of tests.
-fn build_from(rows: [Str], settings: Str = "") -> CommandResult {
-  write_file("gate.txt", text_of(example_gate) + settings)
-  write_file("tests.csv", "id,source,head,opening,discharge\n{rows.join("\n")}\n")
-  run_command(build_example)
-}
-
-const two_used = "Wrote 17 heads by 8 openings to rating. Tests: 2 used, 0 set aside.\n"
 
 test "tests in cubic feet per second give no table" with scenarios {
   with_tool(() => {
@@ -357,12 +194,6 @@ test "on drawn gates, a refusal names just the regimes that are out of range, ah
     expect tests.lines()[1..].map(line => Text(line.cut(',').0))
       == ["  T0: free weir", "  T1: free weir", "  T2: orifice", "  T3: orifice", "  T4: set aside"]
   })
-}
-
-// The example's tests that have these ids, with its model's scale typed as `scale`.
-fn example_rows(ids: Str, scale: Str = "1:25") -> Text {
-  rows = text_of(example_tests).lines().filter(row => ids.words().has(row.cut(',').0))
-  rows.join("\n").replace("1:25", scale)
 }
 
 test "model tests with a mistyped scale don't outvote every field test" with scenarios {

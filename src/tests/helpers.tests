@@ -1,6 +1,6 @@
 // What the tests in this folder share. They run the real main on a simulated machine, which
 // `with_tool` in src/main.tests sets up.
-import server/scenarios { CommandResult, read_file, run_command }
+import server/scenarios { CommandResult, read_file, run_command, write_file }
 
 pub const example_gate: [u8] = embed "../../example/gate.txt"
 pub const example_tests: [u8] = embed "../../example/tests.csv"
@@ -17,6 +17,21 @@ pub fn answered(lines: Str) -> CommandResult { CommandResult { stdout: "{lines}\
 pub fn written(path: Str) -> Text { read_file(path) else panic("the build wrote {path}") }
 
 pub fn lines_of(path: Str) -> List<Text> { written(path).lines().map(line => Text(line)) }
+
+// Builds the example's gate, with more settings, from these rows of tests.
+pub fn build_from(rows: [Str], settings: Str = "") -> CommandResult {
+  write_file("gate.txt", text_of(example_gate) + settings)
+  write_file("tests.csv", "id,source,head,opening,discharge\n{rows.join("\n")}\n")
+  run_command(build_example)
+}
+
+pub const two_used = "Wrote 17 heads by 8 openings to rating. Tests: 2 used, 0 set aside.\n"
+
+// The example's tests that have these ids, with its model's scale typed as `scale`.
+pub fn example_rows(ids: Str, scale: Str = "1:25") -> Text {
+  rows = text_of(example_tests).lines().filter(row => ids.words().has(row.cut(',').0))
+  rows.join("\n").replace("1:25", scale)
+}
 
 pub fn look_up_example(reading: Str) -> CommandResult {
   run_command("lookup rating/lookup.csv {reading}")
