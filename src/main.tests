@@ -1,13 +1,13 @@
 // These tests run the real main on a simulated machine.
-import server/scenarios {
-  CommandResult, check_all_or_nothing, check_concurrent, read_file, remove_file, run_command,
-  write_file,
+import server/scenarios { read_file, remove_file, run_command, write_file }
+import ./reference { Dam }
+import ./tests/folders {
+  a_stranger, altered, an_input, earlier_report, expect_copies, expect_refused, expect_spared,
+  files_in, five_names, refusal, unchecked, unlisted, write_earlier_version,
 }
-import sim
-import ./reference { Dam, metres }
 import ./tests/helpers {
-  answered, build_example, build_from, example_rows, two_used, example_gate, example_tests, failure,
-  lines_of, look_up_example, text_of, written,
+  answered, build_example, damaged, example_gate, example_tests, lines_of, look_up_example, text_of,
+  written,
 }
 
 // Runs a test's commands on a machine that has the example, and another gate and its tests.
@@ -103,11 +103,6 @@ test "a build never replaces its own input, whatever it's called" with scenarios
   })
 }
 
-const five_names: [Str] = ["table.txt", "lookup.csv", "report.txt", "gate.txt", "tests.csv"]
-
-// What a folder has under each of a build's names.
-fn files_in(rating: Str) -> List<Text?> { five_names.map(name => read_file("{rating}/{name}")) }
-
 // What a folder may hold under one of its names. `titled` is a person's own document whose title is
 // the one that a build would use, and `misplaced` is a build's file under another name.
 type Held = nothing | built | own(Text) | titled(Text) | misplaced
@@ -147,24 +142,6 @@ test "a build replaces a folder exactly when its report's build wrote all that's
       if has_notes { expect read_file("rating/notes.txt") == "mine" }
     }
   })
-}
-
-// The folder's report as it was before reports had the checksums of a build's outputs.
-fn earlier_report(rating: Str) -> Text {
-  sections =
-    written("{rating}/report.txt").split_text("\n\n").map(section => Text(section.trim_end()))
-  sections
-      .filter(text => not text.starts_with("OUTPUTS") and not text.starts_with("The SHA-256"))
-      .join("\n\n")
-    + "\n"
-}
-
-// Checks that the folder has these copies, and that they build it again. Returns what that prints.
-fn expect_copies(rating: Str, gate: [u8], tests: [u8]) -> Text {
-  expect written("{rating}/gate.txt").bytes == gate and written("{rating}/tests.csv").bytes == tests
-  outcome = run_command("build {rating}/gate.txt {rating}/tests.csv --out again")
-  expect outcome.exit_code == 0 and files_in("again") == files_in(rating)
-  outcome.stdout
 }
 
 test "a folder has copies of the inputs of its last build that succeeded" with scenarios {
@@ -228,19 +205,6 @@ test "on drawn gates, the copies are byte for byte the inputs, and build the sam
   })
 }
 
-// Writes the folder as a version that kept no copies did.
-fn write_earlier_version(rating: Str) {
-  _ = run_command("build other.txt tests.csv --out earlier")
-  write_file("earlier/report.txt", earlier_report("earlier"))
-  for name in ["table.txt", "lookup.csv", "report.txt"] {
-    sections = written("earlier/{name}").split_text("\n\n").map(section => Text(section))
-    write_file(
-      "{rating}/{name}",
-      sections.filter(text => not text.starts_with("INPUTS")).join("\n\n"),
-    )
-  }
-}
-
 test "an earlier version's folder can be built into, and then has copies" with scenarios {
   with_tool(() => {
     write_earlier_version("old")
@@ -250,12 +214,6 @@ test "an earlier version's folder can be built into, and then has copies" with s
     expect expect_copies("old", example_gate, example_tests)
       == "Wrote 17 heads by 8 openings to again. Tests: 10 used, 3 set aside.\n"
   })
-}
-
-// Checks that a build is refused because the report doesn't list this file, or isn't there.
-fn expect_spared(name: Str) {
-  has_report = read_file("rating/report.txt") is not none
-  expect_refused(refusal("{name}, {if has_report { unlisted } else { unchecked }}", not has_report))
 }
 
 test "someone's own input isn't taken for a copy, even if the table was built from it"
@@ -333,28 +291,6 @@ test "a gate's name can't pass someone's file off as a copy" with scenarios {
     write_file("rating/gate.txt", example_gate)
     expect_spared("gate.txt")
   })
-}
-
-// The refusal of a folder because of one file, and what it says of that file.
-fn refusal(file: Str, is_report_at_fault: Bool = false) -> CommandResult {
-  others = if is_report_at_fault { ", with the folder's other files" } else { "" }
-  failure(
-    3,
-    "rating can't be replaced, since it holds {file}\nMove it out{others}, or build elsewhere.",
-  )
-}
-
-const a_stranger = "which isn't one of a build's five files"
-const an_input = "which is an input of this build"
-const unlisted = "which has no matching checksum in report.txt, and may have been edited"
-const altered = "which isn't as a build wrote it"
-const unchecked = "and no report.txt to check it against"
-
-// Checks that a build is refused in this way, and leaves the folder as it was.
-fn expect_refused(expected: CommandResult) {
-  before = files_in("rating")
-  expect run_command(build_example) == expected
-  expect files_in("rating") == before
 }
 
 test "an approval in the report and a warning in the table aren't replaced" with scenarios {
@@ -457,130 +393,6 @@ test "a folder isn't built into from its own copies" with scenarios {
       == refusal("./rating/tests.csv, {an_input}")
     expect files_in("rating") == before
   })
-}
-
-test "whatever fails, the folder is the old build or the new one" with scenarios {
-  set_time_limit(120s)
-  with_tool(() => {
-    _ = run_command(build_example)
-    check_all_or_nothing("build other.txt other.csv --out rating")
-  })
-}
-
-test "whatever fails, an earlier version's folder gets the new table and its copies, or neither"
-    with scenarios {
-  set_time_limit(120s)
-  with_tool(() => {
-    write_earlier_version("rating")
-    check_all_or_nothing(build_example)
-  })
-}
-
-// Commands that may run at the same time on the same files.
-table Concurrent | arguments: Str {
-  example        | "build gate.txt tests.csv --out rating"
-  other          | "build other.txt other.csv --out rating"
-  look_up        | "lookup rating/lookup.csv --head '4.250 m' --opening '0.750 m'"
-  release        | "release rating/lookup.csv rating/lookup.csv --head '4.250 m' --discharge '90 m3/s'"
-}
-
-test "two commands at once act as if one ran after the other" (
-  first: Concurrent,
-  second: Concurrent,
-) with scenarios {
-  with_tool(() => {
-    _ = run_command(build_example)
-    check_concurrent(first.arguments, second.arguments, busy: ["it's busy"])
-  })
-}
-
-test "two builds at once into an earlier version's folder don't refuse each other's copies"
-    with scenarios {
-  with_tool(() => {
-    write_earlier_version("rating")
-    check_concurrent(Concurrent.example.arguments, Concurrent.other.arguments, busy: ["it's busy"])
-  })
-}
-
-// What a person saves in the folder while a build is running.
-table Work  | name: Str {
-  new_file  | "notes.txt"
-  added_to  | "gate.txt"
-  same_size | "lookup.csv"
-}
-
-fn Work.text(self) -> Text {
-  match self {
-    :new_file => "mine"
-    :added_to => written("rating/gate.txt") + "# Mine\n"
-    :same_size => written("rating/lookup.csv").replace("head", "HEAD")
-  }
-}
-
-// Says whether a power cut now would leave a whole unfinished tree with these files.
-fn is_on_disk_unfinished(files: [Text?]) -> Bool {
-  var cut = scenarios.main_host().edit_disk(disk => disk.at_snapshot())
-
-  // A save needn't sync the name of its hidden folder.
-  with Fs, Disk, FileInfo, FileControl = edit cut { io.sync(".") }
-  cut.restart(0)
-  files.all(file => cut.files.any((path, contents) => {
-    path.contains(".partial-tree-of-rating/") and file == Text(contents.utf8_lossy())
-  }))
-}
-
-test "work that's saved at any point of a build survives, but for the last instant" with scenarios {
-  set_time_limit(120s)
-  with_tool(() => {
-    work = each(Work.all)
-    _ = run_command("build other.txt other.csv --out new")
-    _ = run_command(build_example)
-    (old_files, new_files) = (files_in("rating"), files_in("new"))
-
-    var operation = 0, lost = List<Int>()
-    loop {
-      operation += 1
-      if read_file("rating/notes.txt") is not none { remove_file("rating/notes.txt") }
-      for at, name in five_names {
-        write_file("rating/{name}", old_files[at] else panic("it was built"))
-      }
-
-      (outcome, meanwhile) = sim.pause_at_file_operation(
-        operation,
-        1m,
-        () => run_command("build other.txt other.csv --out rating"),
-        _ => {
-          (is_swapped, text) = (files_in("rating") == new_files, work.text())
-          write_file("rating/{work.name}", text)
-          (text, files_in("rating"), is_swapped, is_on_disk_unfinished(new_files))
-        },
-      )
-
-      (text, files, is_swapped, was_on_disk) = meanwhile else break
-      if read_file("rating/{work.name}") == text {
-        expect files_in("rating") == files
-        expect outcome.exit_code == if is_swapped { 0 } else { 3 }
-        expect is_swapped or outcome.stderr.contains("since it holds {work.name}, ")
-      } else {
-        // However large the files are, there's nothing left to write or to wait for.
-        expect was_on_disk
-        lost.push(operation)
-      }
-    }
-
-    // What's left is the last look at the folder, and the library's steps from there to the swap.
-    // They come to 64 operations. Reading the old files as well would take them over this bound.
-    expect lost.size <= 70
-    expect lost.all(at => at < lost[0] + lost.size)
-  })
-}
-
-// Changes one byte of a valid input, or truncates the input there.
-fn damaged(original: [u8], position: u16, new_byte: u8?) -> Text {
-  var input = copy original
-  index = Int(position) % input.size
-  if new_byte is some(byte) { input[index] = byte } else { input.truncate(index) }
-  input.utf8_lossy()
 }
 
 test "damaged input is built or refused, and never crashes" (

@@ -36,3 +36,11 @@ pub fn example_rows(ids: Str, scale: Str = "1:25") -> Text {
 pub fn look_up_example(reading: Str) -> CommandResult {
   run_command("lookup rating/lookup.csv {reading}")
 }
+
+// Changes one byte of a valid input, or truncates the input there.
+pub fn damaged(original: [u8], position: u16, new_byte: u8?) -> Text {
+  var input = copy original
+  index = Int(position) % input.size
+  if new_byte is some(byte) { input[index] = byte } else { input.truncate(index) }
+  input.utf8_lossy()
+}
