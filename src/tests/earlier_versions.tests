@@ -1,0 +1,77 @@
+// Replacing a folder from a version whose report had no checksums of the table and the lookup.
+import server/scenarios { read_file, run_command, write_file }
+import /src/main { with_tool }
+import /src/reference { Dam }
+import ./folders { earlier_report, expect_copies, expect_spared, unchecked, write_earlier_version }
+import ./helpers {
+  answered, build_example, example_gate, example_tests, look_up_example, text_of, written,
+}
+
+test "an earlier version's folder can be built into, and then has copies" with scenarios {
+  with_tool(() => {
+    write_earlier_version("old")
+    expect not written("old/report.txt").contains("gate.txt")
+    expect run_command("build gate.txt tests.csv --out old")
+      == answered("Wrote 17 heads by 8 openings to old. Tests: 10 used, 3 set aside.")
+    expect expect_copies("old", example_gate, example_tests)
+      == "Wrote 17 heads by 8 openings to again. Tests: 10 used, 3 set aside.\n"
+  })
+}
+
+test "a build whose report has no ranges can still be looked up and replaced" with scenarios {
+  with_tool(() => {
+    _ = run_command(build_example)
+    current = written("rating/report.txt")
+    earlier = earlier_report("rating")
+    write_file(
+      "rating/report.txt",
+      earlier.lines().filter(line => not line.contains("coefficient range")).join("\n"),
+    )
+    expect look_up_example("--head '4.250 m' --opening '0.750 m'").stdout.starts_with("38.769 m3/s")
+    expect run_command(build_example).exit_code == 0
+    expect written("rating/report.txt") == current
+  })
+}
+
+test "an earlier version's table and lookup are replaced unchecked, but its copies aren't"
+    with scenarios {
+  with_tool(() => {
+    // This gate's name quotes a line that only a newer report has.
+    quoted = each("OUTPUTS", "{"0".repeat(64)}  table.txt")
+    write_file("other.txt", text_of(example_gate).replace("Example Dam, gate 2", quoted))
+    _ = run_command("build other.txt tests.csv --out rating")
+    write_file("rating/report.txt", earlier_report("rating"))
+    name = each("table.txt", "lookup.csv", "gate.txt", "tests.csv")
+    write_file("rating/{name}", written("rating/{name}") + "\n")
+    if name is "gate.txt" | "tests.csv" {
+      expect_spared(name)
+    } else {
+      expect run_command(build_example).exit_code == 0
+    }
+  })
+}
+
+test "someone's own lookup.csv isn't taken for a build's, though it mentions m3/s" with scenarios {
+  with_tool(() => {
+    own = each(
+      "head,level,discharge\nm3/s at ",
+      "head,level,notes\n2.000 m,214.400 m,55 m3/s at the bridge\n",
+      "head,level,m3/s at the bridge\n2.000 m,214.400 m,55\n",
+    )
+    write_file("rating/lookup.csv", own)
+    expect run_command(build_example).exit_code == 3
+    expect read_file("rating/lookup.csv") == own
+  })
+}
+
+test "someone's own document isn't taken for a build's, though it quotes one" with scenarios {
+  with_tool(() => {
+    (path, own) = each(
+      ("rating/table.txt", "Rating table\nDischarge in m3/s, with a column for each gate"),
+      ("rating/report.txt", "Rating report\nA residual is the measured discharge less the rated."),
+    )
+    write_file(path, own)
+    expect run_command(build_example).exit_code == 3
+    expect read_file(path) == own
+  })
+}
