@@ -2,7 +2,7 @@
 import server/scenarios { CommandResult, read_file, run_command, write_file }
 import /src/main { with_tool }
 import /src/reference { Dam, metres }
-import ./helpers { build_example, example_gate, lines_of, text_of }
+import ./helpers { build_example, example_gate, lines_of, text_of, written }
 
 test "a build writes the table, the lookup and the report" with scenarios {
   with_tool(() => {
@@ -10,9 +10,9 @@ test "a build writes the table, the lookup and the report" with scenarios {
       stdout: "Wrote 17 heads by 8 openings to rating. Tests: 10 used, 3 set aside.\n",
     }
 
-    expect read_file("rating/table.txt")?.starts_with("Rating table: Example Dam, gate 2\n") == true
-    expect read_file("rating/lookup.csv")?.lines().size == 18
-    expect read_file("rating/report.txt")?.contains("F8  its coefficient is beyond") == true
+    expect written("rating/table.txt").starts_with("Rating table: Example Dam, gate 2\n")
+    expect lines_of("rating/lookup.csv").size == 18
+    expect written("rating/report.txt").contains("F8  its coefficient is beyond")
   })
 }
 

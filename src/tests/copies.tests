@@ -3,7 +3,8 @@ import server/scenarios { run_command, write_file }
 import /src/main { with_tool }
 import /src/reference { Dam }
 import ./folders {
-  an_input, earlier_report, expect_copies, expect_spared, files_in, refusal, write_earlier_version,
+  an_input, copy_names, earlier_report, expect_copies, expect_spared, files_in, refusal,
+  write_earlier_version,
 }
 import ./helpers {
   answered, build_example, example_gate, example_tests, lines_of, text_of, written,
@@ -83,7 +84,7 @@ test "someone's own input isn't taken for a copy, even if the table was built fr
 test "a copy that has been edited isn't replaced" with scenarios {
   with_tool(() => {
     _ = run_command(build_example)
-    name = each("gate.txt", "tests.csv")
+    name = each(copy_names)
     write_file("rating/{name}", written(name) + "\n")
     expect_spared(name)
   })
@@ -93,7 +94,7 @@ test "a copy may be missing, but one without its own report isn't replaced" with
   with_tool(() => {
     _ = run_command("build other.txt tests.csv --out earlier")
     _ = run_command("build gate.txt tests.csv --out unrelated")
-    name = each("gate.txt", "tests.csv")
+    name = each(copy_names)
     write_file("rating/{name}", written("earlier/{name}"))
     expect_spared(name)
 

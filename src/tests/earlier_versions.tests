@@ -1,8 +1,10 @@
 // Replacing a folder from a version whose report had no checksums of the table and the lookup.
 import server/scenarios { read_file, run_command, write_file }
 import /src/main { with_tool }
-import /src/reference { Dam }
-import ./folders { earlier_report, expect_copies, expect_spared, unchecked, write_earlier_version }
+import ./folders {
+  all_but_the_report, copy_names, earlier_report, expect_copies, expect_spared,
+  write_earlier_version,
+}
 import ./helpers {
   answered, build_example, example_gate, example_tests, look_up_example, text_of, written,
 }
@@ -41,9 +43,9 @@ test "an earlier version's table and lookup are replaced unchecked, but its copi
     write_file("other.txt", text_of(example_gate).replace("Example Dam, gate 2", quoted))
     _ = run_command("build other.txt tests.csv --out rating")
     write_file("rating/report.txt", earlier_report("rating"))
-    name = each("table.txt", "lookup.csv", "gate.txt", "tests.csv")
+    name = each(all_but_the_report)
     write_file("rating/{name}", written("rating/{name}") + "\n")
-    if name is "gate.txt" | "tests.csv" {
+    if copy_names.has(name) {
       expect_spared(name)
     } else {
       expect run_command(build_example).exit_code == 0

@@ -2,7 +2,10 @@
 import server/scenarios { CommandResult, read_file, run_command, write_file }
 import ./helpers { build_example, failure, written }
 
-pub const five_names: [Str] = ["table.txt", "lookup.csv", "report.txt", "gate.txt", "tests.csv"]
+pub const document_names: List<Text> = ["table.txt", "lookup.csv", "report.txt"]
+pub const copy_names: List<Text> = ["gate.txt", "tests.csv"]
+pub const five_names: List<Text> = document_names + copy_names
+pub const all_but_the_report: List<Text> = five_names.filter(name => name != "report.txt")
 
 // What a folder has under each of a build's names.
 pub fn files_in(rating: Str) -> List<Text?> { five_names.map(name => read_file("{rating}/{name}")) }
@@ -21,7 +24,7 @@ pub fn earlier_report(rating: Str) -> Text {
 pub fn write_earlier_version(rating: Str) {
   _ = run_command("build other.txt tests.csv --out earlier")
   write_file("earlier/report.txt", earlier_report("earlier"))
-  for name in ["table.txt", "lookup.csv", "report.txt"] {
+  for name in document_names {
     sections = written("earlier/{name}").split_text("\n\n").map(section => Text(section))
     write_file(
       "{rating}/{name}",

@@ -2,46 +2,36 @@
 import server/scenarios { CommandResult, read_file, run_command, write_file }
 import /src/main { with_tool }
 import /src/reference { Dam }
+import ./folders { files_in }
 import ./helpers {
-  answered, build_example, build_from, example_gate, example_rows, failure, look_up_example,
-  text_of, two_used,
-}
-
-// Builds from one free-weir test and one more row.
-fn build_with(row: Str) -> CommandResult {
-  write_file(
-    "tests.csv",
-    "id,source,head,opening,discharge\nA,field,2.000 m,3.000 m,52.6 m3/s\n{row}",
-  )
-  run_command(build_example)
+  answered, build_example, build_from, example_rows, failure, look_up_example, two_used, written,
 }
 
 test "a refused build exits with 1, says why, and leaves the earlier one alone" with scenarios {
   with_tool(() => {
     _ = run_command(build_example)
     earlier = read_file("rating/table.txt")
-    expect build_with("B,field,5.000 m,0.000 m,1 m3/s") == failure(1, """
+    weir = "A,field,2.000 m,3.000 m,52.6 m3/s"
+    expect build_from([weir, "B,field,5.000 m,0.000 m,1 m3/s"]) == failure(1, """
       there's no usable orifice test
         A: free weir, with a coefficient of 0.6999
         B: set aside, because the gate was shut
       """)
-    expect build_with("B,field,2.000 m,3.000 m,526 m3/s").stderr
+    expect build_from([weir, "B,field,2.000 m,3.000 m,526 m3/s"]).stderr
       .contains("no more than half of the free weir")
 
     // These two orifice coefficients are outside the default range, which would be said first.
-    wide = text_of(example_gate) + "orifice coefficient range = 0.50 to 2.00\n"
-    write_file("gate.txt", wide)
-    expect build_with("B,field,5.000 m,1.000 m,30 m3/s") == failure(1, """
+    (small, large) = ("B,field,5.000 m,1.000 m,30 m3/s", "B,field,5.000 m,1.000 m,90 m3/s")
+    wide = "orifice coefficient range = 0.50 to 2.00\n"
+    expect build_from([weir, small], wide) == failure(1, """
       discharge would fall as the head rises, at a head of 0.300 m and an opening of 0.250 m
       The orifice coefficient is too small beside the free-weir one.
       Check the tests and the geometry, or end the transition band at a higher ratio.
       """)
-    expect build_with("B,field,5.000 m,1.000 m,90 m3/s").stderr
-      .contains("fall as the opening widens")
+    expect build_from([weir, large], wide).stderr.contains("fall as the opening widens")
     expect read_file("rating/table.txt") == earlier
 
-    write_file("gate.txt", wide + "transition band = 1.2 to 4")
-    expect build_with("B,field,5.000 m,1.000 m,90 m3/s").exit_code == 0
+    expect build_from([weir, large], "{wide}transition band = 1.2 to 4").exit_code == 0
   })
 }
 
@@ -82,7 +72,7 @@ test "a coefficient is judged to the four decimals that the report prints" with 
     range = "orifice coefficient range = 0.60 to 0.98\n"
     expect build_from([weir, "F4,field,4.200 m,0.500 m,26.301 m3/s"], range)
       == CommandResult { stdout: two_used }
-    expect read_file("rating/report.txt")?.contains(" 0.9800 ") == true
+    expect written("rating/report.txt").contains(" 0.9800 ")
 
     outcome = build_from([weir, "F4,field,4.200 m,0.500 m,26.303 m3/s"], range)
     expect outcome.exit_code == 1
@@ -118,8 +108,7 @@ test "a test whose own coefficient is out of range is still used" with scenarios
 test "on drawn gates, tests in the wrong units never replace a table" (dam: Dam) with scenarios {
   with_tool(() => {
     _ = run_command(build_example)
-    paths = ["rating/table.txt", "rating/lookup.csv", "rating/report.txt"]
-    earlier = paths.map(path => read_file(path))
+    earlier = files_in("rating")
     write_file("gate.txt", dam.gate_file())
 
     // Cubic feet per second, the reverse of that, litres per second and cubic metres per minute.
@@ -127,7 +116,7 @@ test "on drawn gates, tests in the wrong units never replace a table" (dam: Dam)
       write_file("tests.csv", dam.test_file(misread))
       outcome = run_command(build_example)
       expect outcome.exit_code == 1 and outcome.stderr.contains("Check the units")
-      expect paths.map(path => read_file(path)) == earlier
+      expect files_in("rating") == earlier
     }
   })
 }

@@ -1,15 +1,15 @@
 // The release command.
-import server/scenarios { CommandResult, read_file, run_command, write_file }
+import server/scenarios { CommandResult, run_command, write_file }
 import /src/main { with_tool }
 import /src/reference { metres }
-import ./helpers { answered, build_example, failure }
+import ./helpers { answered, build_example, failure, written }
 
 // Runs a test's commands on a machine that has three lookups. a.csv is the example's, b.csv has a
 // higher sill, and c.csv doesn't reach down to a shut gate.
 fn with_gates(scene: fn()) {
   with_tool(() => {
     _ = run_command(build_example)
-    write_file("a.csv", read_file("rating/lookup.csv") else panic("the build wrote it"))
+    write_file("a.csv", written("rating/lookup.csv"))
     write_file(
       "b.csv",
       """

@@ -1,17 +1,16 @@
 // Which folders a build may replace.
 import server/scenarios { read_file, remove_file, run_command, write_file }
 import /src/main { with_tool }
-import /src/reference { Dam }
 import ./folders {
-  a_stranger, altered, an_input, earlier_report, expect_refused, files_in, five_names, refusal,
-  unchecked, unlisted,
+  a_stranger, all_but_the_report, altered, an_input, document_names, earlier_report, expect_refused,
+  files_in, five_names, refusal, unchecked, unlisted,
 }
 import ./helpers { answered, build_example, damaged, example_gate, look_up_example, written }
 
 test "a build replaces an earlier one, but never anything else" with scenarios {
   with_tool(() => {
     _ = run_command(build_example)
-    path = each("rating/table.txt", "rating/lookup.csv", "rating/report.txt")
+    path = "rating/" + each(document_names)
     earlier = read_file(path)
     expect run_command("build other.txt tests.csv --out rating").exit_code == 0
     expect read_file(path) != earlier
@@ -38,12 +37,11 @@ test "a build replaces a folder exactly when its report's build wrote all that's
   with_tool(() => {
     _ = run_command("build other.txt tests.csv --out source")
     if is_earlier_version { write_file("source/report.txt", earlier_report("source")) }
-    names = five_names[..3]
     titles = ["Rating table\n", "head,level,discharge\n", "Rating report: Example Dam, gate 2\n"]
-    earlier = names.map(name => read_file("source/{name}") else panic("the build wrote it"))
+    earlier = document_names.map(name => written("source/{name}"))
 
     if has_notes { write_file("rating/notes.txt", "mine") }
-    for at, name in names {
+    for at, name in document_names {
       match held[at] {
         :nothing => {}
         :built => write_file("rating/{name}", earlier[at])
@@ -53,9 +51,9 @@ test "a build replaces a folder exactly when its report's build wrote all that's
       }
     }
 
-    before = names.map(name => read_file("rating/{name}"))
+    before = document_names.map(name => read_file("rating/{name}"))
     outcome = run_command(build_example)
-    after = names.map(name => read_file("rating/{name}"))
+    after = document_names.map(name => read_file("rating/{name}"))
     can_be_checked = held[2] is :built or held.all(file => file is :nothing)
     if not has_notes and can_be_checked and held.all(file => file is :nothing | :built) {
       expect outcome.exit_code == 0
@@ -75,7 +73,7 @@ test "a build never replaces its own input, whatever it's called" with scenarios
       2.000 m,,,,3.000 m,52.6 m3/s,A,field
       5.000 m,,,,1.000 m,56 m3/s,B,field
       """
-    path = "rating/" + each("table.txt", "lookup.csv", "report.txt", "tests.csv", "old/tests.csv")
+    path = "rating/" + each(five_names + ["old/tests.csv"])
     write_file(path, tests)
     expect run_command("build gate.txt {path} --out rating").exit_code == 3
     expect read_file(path) == tests
@@ -124,7 +122,7 @@ test "any file but the report may be moved out, and the folder is then replaced"
   with_tool(() => {
     _ = run_command(build_example)
     whole = files_in("rating")
-    remove_file("rating/" + each("table.txt", "lookup.csv", "gate.txt", "tests.csv"))
+    remove_file("rating/" + each(all_but_the_report))
     expect run_command(build_example).exit_code == 0 and files_in("rating") == whole
   })
 }

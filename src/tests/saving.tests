@@ -84,15 +84,14 @@ test "work that's saved at any point of a build survives, but for the last insta
     work = each(Work.all)
     _ = run_command("build other.txt other.csv --out new")
     _ = run_command(build_example)
-    (old_files, new_files) = (files_in("rating"), files_in("new"))
+    old_files = five_names.map(name => written("rating/{name}"))
+    new_files = files_in("new")
 
     var operation = 0, lost = List<Int>()
     loop {
       operation += 1
       if read_file("rating/notes.txt") is not none { remove_file("rating/notes.txt") }
-      for at, name in five_names {
-        write_file("rating/{name}", old_files[at] else panic("it was built"))
-      }
+      for at, name in five_names { write_file("rating/{name}", old_files[at]) }
 
       (outcome, meanwhile) = sim.pause_at_file_operation(
         operation,
