@@ -1,9 +1,9 @@
 // Replacing a folder from a version whose report had no checksums of the table and the lookup.
-import server/scenarios { read_file, run_command, write_file }
+import server/scenarios { run_command, write_file }
 import /src/main { with_tool }
 import ./folders {
-  all_but_the_report, copy_names, earlier_report, expect_copies, expect_spared,
-  write_earlier_version,
+  all_but_the_report, altered, copy_names, earlier_report, expect_copies, expect_refused,
+  expect_spared, refusal, unchecked, write_earlier_version,
 }
 import ./helpers {
   answered, build_example, example_gate, example_tests, look_up_example, text_of, written,
@@ -53,6 +53,22 @@ test "an earlier version's table and lookup are replaced unchecked, but its copi
   })
 }
 
+// Checks that someone's own document under a build's name is refused, when it's alone and when it's
+// in an earlier version's folder, where it's judged by its words.
+fn expect_not_taken_for_a_build(name: Str, own: Str) {
+  is_report = name == "report.txt"
+  write_file("rating/{name}", own)
+  expect_refused(refusal("{name}, {if is_report { altered } else { unchecked }}", true))
+
+  write_earlier_version("rating")
+  write_file("rating/{name}", own)
+  expect_refused(refusal("{name}, {altered}", is_report))
+}
+
+test "someone's own report.txt isn't taken for an earlier build" with scenarios {
+  with_tool(() => expect_not_taken_for_a_build("report.txt", "Inspection of gate 2\n"))
+}
+
 test "someone's own lookup.csv isn't taken for a build's, though it mentions m3/s" with scenarios {
   with_tool(() => {
     own = each(
@@ -60,20 +76,16 @@ test "someone's own lookup.csv isn't taken for a build's, though it mentions m3/
       "head,level,notes\n2.000 m,214.400 m,55 m3/s at the bridge\n",
       "head,level,m3/s at the bridge\n2.000 m,214.400 m,55\n",
     )
-    write_file("rating/lookup.csv", own)
-    expect run_command(build_example).exit_code == 3
-    expect read_file("rating/lookup.csv") == own
+    expect_not_taken_for_a_build("lookup.csv", own)
   })
 }
 
 test "someone's own document isn't taken for a build's, though it quotes one" with scenarios {
   with_tool(() => {
-    (path, own) = each(
-      ("rating/table.txt", "Rating table\nDischarge in m3/s, with a column for each gate"),
-      ("rating/report.txt", "Rating report\nA residual is the measured discharge less the rated."),
+    (name, own) = each(
+      ("table.txt", "Rating table\nDischarge in m3/s, with a column for each gate"),
+      ("report.txt", "Rating report\nA residual is the measured discharge less the rated."),
     )
-    write_file(path, own)
-    expect run_command(build_example).exit_code == 3
-    expect read_file(path) == own
+    expect_not_taken_for_a_build(name, own)
   })
 }

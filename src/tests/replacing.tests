@@ -80,14 +80,6 @@ test "a build never replaces its own input, whatever it's called" with scenarios
   })
 }
 
-test "someone's own report.txt isn't taken for an earlier build" with scenarios {
-  with_tool(() => {
-    write_file("rating/report.txt", "Inspection of gate 2\n")
-    expect run_command(build_example).exit_code == 3
-    expect read_file("rating/report.txt") == "Inspection of gate 2\n"
-  })
-}
-
 test "a hand-written lookup that's alone in a folder isn't replaced" with scenarios {
   with_tool(() => {
     write_file(
