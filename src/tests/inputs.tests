@@ -16,6 +16,13 @@ test "a mistake in a file exits with 2, and names its place" with scenarios {
   })
 }
 
+test "a head with two decimals in the first test is shown with three" with scenarios {
+  with_tool(() => {
+    expect build_from(["F1,field,1.25 m,3.000 m,26.3 m3/s", example_rows("F4")])
+      == failure(2, `tests.csv:2: head: write "1.25 m" as "1.250 m"`)
+  })
+}
+
 test "a grid of more than 5000000 cells exits with 2, and gives both counts" with scenarios {
   with_tool(() => {
     gate = text_of(example_gate).replace("8.000 m step 0.500 m", "625.000 m step 0.001 m")

@@ -35,6 +35,27 @@ test "a refused build exits with 1, says why, and leaves the earlier one alone" 
   })
 }
 
+test "coefficients that are both in range are still refused if discharge would fall"
+    with scenarios {
+  with_tool(() => {
+    outcome = build_from([example_rows("F1"), "F4,field,4.200 m,0.500 m,17.5 m3/s"])
+    expect outcome.exit_code == 1 and outcome.stdout == ""
+    expect outcome.stderr.starts_with("spillway: discharge would fall as the head rises")
+  })
+}
+
+test "a regime's only two tests give no table if they disagree" with scenarios {
+  with_tool(() => {
+    expect build_from([example_rows("F1 F4"), "F5,field,5.870 m,1.000 m,80.0 m3/s"])
+      == failure(1, """
+        no more than half of the orifice tests are within the outlier limit
+          F1: free weir, with a coefficient of 0.7082
+          F4: orifice, with a coefficient of 0.9949
+          F5: orifice, with a coefficient of 1.2920
+        """)
+  })
+}
+
 test "tests in cubic feet per second give no table" with scenarios {
   with_tool(() => {
     expect build_from(["F1,field,1.250 m,3.000 m,929 m3/s", "F4,field,4.200 m,0.500 m,943 m3/s"])

@@ -243,6 +243,17 @@ test "a release's mistake exits with 2, though its level would be refused" with 
   })
 }
 
+test "a release by head is a mistake if the sills differ, though both tables cover it"
+    with scenarios {
+  with_tool(() => {
+    header = "head,level,m3/s at 0.000 m,m3/s at 1.000 m"
+    write_file("a.csv", "{header}\n0.000 m,100.000 m,0.000,0.000\n2.000 m,102.000 m,0.000,30.000\n")
+    write_file("b.csv", "{header}\n0.000 m,100.500 m,0.000,0.000\n2.000 m,102.500 m,0.000,30.000\n")
+    expect run_release("a.csv b.csv --head '1.000 m' --discharge '10 m3/s'")
+      == failure(2, "the gates' sills differ, so use --level in place of --head")
+  })
+}
+
 test "a held gate stays where it is, and counts toward the total" with scenarios {
   with_gates(() => {
     order = "--level '216.650 m' --discharge '120 m3/s' --step '0.100 m'"
