@@ -21,6 +21,7 @@ import ./output/lookup_csv
 import ./output/printed_table
 import ./output/refusals
 import ./output/release_answer
+import ./output/replacing
 import ./output/report
 import ./release/allocation
 import ./release/hoist { Gate, Step }
@@ -29,7 +30,7 @@ import ./units/total
 
 // Nothing is written but a build's folder, and only once the build has passed its checks.
 claim never uses files except [files.read, folder.save]
-claim before folder.save(_, _) { builder.build returned _ }
+claim before folder.save(_, _, _) { builder.build returned _ }
 
 // Builds discharge tables for radial spillway gates.
 data Options { command: Command }
@@ -112,7 +113,7 @@ fn build(gate: cli.File, tests: cli.File, out: cli.File) {
   }
 
   // The copies give the very plan and tests that the table was built from.
-  claim before folder.save(_, documents) {
+  claim before folder.save(_, documents, _) {
     any builder.build(asked, given) returned _ {
       (gate_file.parse(documents.inputs.gate) returns copied_plan and identical(asked, copied_plan))
         and (test_file.parse(documents.inputs.tests) returns copied_tests
@@ -121,7 +122,7 @@ fn build(gate: cli.File, tests: cli.File, out: cli.File) {
   }
 
   // Each copy is the whole text that was read from its own file.
-  claim before folder.save(_, documents) {
+  claim before folder.save(_, documents, _) {
     (any io.read_text(path, _) returned text {
       identical(path, gate.path()) and documents.inputs.gate == text
     })
@@ -133,7 +134,7 @@ fn build(gate: cli.File, tests: cli.File, out: cli.File) {
   // The three documents are made from one build, and are saved together.
   claim folder.save.calls.size <= 1
   claim if succeeds { folder.save returned _ }
-  claim before folder.save(_, documents) {
+  claim before folder.save(_, documents, _) {
     any builder.build(asked, _) returned made {
       documents.printed_table == printed_table.text(asked.name, made.fit.model, made.rating)
         and documents.lookup == lookup_csv.text(asked.gate.sill_elevation, made.rating)
@@ -144,9 +145,8 @@ fn build(gate: cli.File, tests: cli.File, out: cli.File) {
     }
   }
 
-  // This comes first, since an input can't be read through a link that leads out of the folder.
-  if folder.first_link(out.path()) is some(link) {
-    fail Failure.not_saved(refusals.occupied(out.text(), link))
+  replacing.check_before_reading(out.path()) catch found {
+    fail Failure.not_saved(refusals.occupied(out.text(), found))
   }
 
   // Each input is read just once, since it may be a pipe, or be edited while the build runs.
@@ -192,18 +192,10 @@ fn build_or_refuse(plan: Plan, measurements: [Measurement]) -> Built {
   }
 }
 
-fn save(out: cli.File, inputs: [cli.File], documents: Documents) {
-  {
-    for input in inputs {
-      if folder.holds(out.path(), input.path()) {
-        fail folder.Occupied { name: input.text(), reason: :input }
-      }
-    }
-
-    folder.save(out.path(), documents)
-  } catch failure {
+fn save(out: cli.File, sources: [cli.File], documents: Documents) {
+  folder.save(out.path(), documents, sources) catch failure {
     fail Failure.not_saved(match failure {
-      folder.Occupied(found) => refusals.occupied(out.text(), found)
+      replacing.Occupied(found) => refusals.occupied(out.text(), found)
       io.Error(e) => e.unquoted()
       error.Error(e) => "{out.text()}: {e}"
     })

@@ -41,10 +41,9 @@ internal fn has_whole_seal(report: [u8]) -> Bool {
   report[end..] == seal_for(report[..end]).bytes
 }
 
-// An earlier version's report has no seal, and no checksums of a table or a lookup. Any one of
-// those lines rules that out, so that deleting the others can't get an edited report replaced.
-internal fn is_from_earlier_version(report: [u8]) -> Bool {
-  not report.split('\n').any(line => {
+// Says whether any line is the outputs' heading, a checksum of a table or a lookup, or a seal.
+internal fn mentions_outputs_or_seal(report: [u8]) -> Bool {
+  report.split('\n').any(line => {
     (digits, name) = line.trim().cut_bytes("  ")
     is_output = name is some(listed)
       and (listed == BuildFile.printed_table.file_name.bytes

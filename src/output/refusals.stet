@@ -6,7 +6,7 @@ import /src/fitting/fit { NoFit, Outcome }
 import /src/fitting/ranges { OutOfRange }
 import /src/hydraulics/checks { Flaw }
 import /src/units/length
-import ./folder { Occupied }
+import ./replacing { Occupied }
 import ./report
 
 pub fn no_fit(failure: NoFit) -> Text {
@@ -74,15 +74,14 @@ pub fn occupied(out: Str, found: Occupied) -> Text {
     :link => "which is a link"
     :input => "which is an input of this build"
     :no_report => "and no report.txt to check it against"
-    :altered => "which isn't as a build wrote it"
+    :altered_report | :altered => "which isn't as a build wrote it"
     :unlisted => "which has no matching checksum in report.txt, and may have been edited"
     :open => "which a program has open for writing"
     :just_changed => "which was added or changed during the build"
   }
 
   // Once the report is gone, whatever is left would be refused too.
-  leaves_no_report =
-    found.reason == :no_report or (found.reason == :altered and found.name == "report.txt")
+  leaves_no_report = found.reason is :no_report | :altered_report
   others = if leaves_no_report { ", with the folder's other files" } else { "" }
   "{out} can't be replaced, since it holds {found.name}, {why}\n"
     + "Move it out{others}, or build elsewhere."
