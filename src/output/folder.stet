@@ -24,6 +24,7 @@ pub fn save(folder: Path, documents: Documents, sources: [cli.File]) {
   ]
   claim file_trees.save_tree_with.calls.size <= 1
   claim before file_trees.save_tree_with(to, _, _) { identical(to, folder) }
+  claim before sync_unfinished(beside) { identical(beside, folder) }
   claim if succeeds { file_trees.save_tree_with returned _ }
 
   replacing.check_before_writing(folder, sources)
@@ -61,6 +62,25 @@ fn sync_unfinished(folder: Path) {
 
   // Neither can write a file's bytes.
   claim before Disk.open(_, mode, _) { mode is :read | :manage }
+
+  // It opens this folder's parent, then this folder's unfinished tree, and syncs what's in that.
+  claim before FileInfo.open_parent(path, _) { identical(path, folder) }
+  claim before Disk.open(at, _, _) { at is :below(_, _) }
+  claim before Disk.open(at, _, _) {
+    file_details.folder_of called
+      or any FileInfo.open_parent(_, _) returned :ok(opened) {
+        folder.name() is some(own)
+          and identical(at, opened.entry(concat([".partial-tree-of-", own.bytes])))
+      }
+  }
+
+  claim before file_details.folder_of(file) {
+    any Disk.open(_, _, _) returned :ok(opened) { file.handle.id() == opened.id() }
+  }
+
+  claim before io.Folder.sync_tree(synced, path) {
+    path == "" and any file_details.folder_of(_) returned found { identical(synced, found) }
+  }
 
   name = folder.name() else fail io.error(folder, :invalid)
   parent = match FileInfo.open_parent(folder, :manage) {
