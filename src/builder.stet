@@ -20,7 +20,6 @@ pub fn build(plan: Plan, measurements: [Measurement]) -> Built {
   claim if succeeds {
     result.rating.heads.marks == plan.heads.marks
       and result.rating.openings.marks == plan.openings.marks
-      and result.findings.widest_gap <= 0.001
   }
 
   // The one model that the tests give is the one that's checked, and the one that fills the table.

@@ -22,7 +22,6 @@ pub const default_band: Band = Band { start: 1.20, end: 1.80 }
 // This compares whole numbers, so that rounding can't move a point across an edge.
 pub fn Band.regime(self, head: Length, opening: Length) -> Regime {
   claim (result == :no_flow) == (head <= 0 or opening <= 0)
-  claim if 0 < head <= opening { result == :weir }
   claim if head > 0 and opening > 0 {
     (result == :weir) == (100 * head.units <= @start.units * opening.units)
       and (result == :orifice) == (100 * head.units >= @end.units * opening.units)
