@@ -24,7 +24,7 @@ import ./output/release_answer
 import ./output/replacing
 import ./output/report
 import ./release/allocation
-import ./release/hoist { Gate, Step }
+import ./release/hoist { RatedGate, Step }
 import ./units/length { Length }
 import ./units/total
 
@@ -252,7 +252,7 @@ fn release(files: GateFiles, order: Order) {
   lookups = read_lookups(files)
   gates = List.filled_by(files.size, at => {
     head = read_head(order.head, order.level, lookups[at].sill_elevation)
-    Gate { rating: lookups[at].rating, head, held: holds[at] }
+    RatedGate { rating: lookups[at].rating, head, held: holds[at] }
   })
 
   first_sill = lookups[0].sill_elevation

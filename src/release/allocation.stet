@@ -6,7 +6,9 @@ part proofs/allocation
 import /src/units/discharge { Discharge }
 import /src/units/length { Length }
 import /src/units/total { Total }
-import ./hoist { Gate, Hoist, Step, Uncovered, allows, is_in_table, rated }
+import ./hoist {
+  Hoist, RatedGate, Step, Uncovered, allows, is_dry, is_in_table, is_out_of_water, rated,
+}
 import ./search
 
 // There's a position for each gate. `next` is the step that wasn't taken, if any gate could rise.
@@ -21,7 +23,7 @@ pub data Outside { gate: Size, reading: Uncovered }
 // The order isn't between the total at the start and the total at the highest settings.
 pub data OutOfReach { least: Total, most: Total }
 
-pub fn allocate(gates: [Gate], step: Step, order: Total) -> Release {
+pub fn allocate(gates: [RatedGate], step: Step, order: Total) -> Release {
   claim if succeeds {
     result.total <= order
       and result.total == result.positions.sum(position => position.discharge.units)
@@ -35,7 +37,7 @@ pub fn allocate(gates: [Gate], step: Step, order: Total) -> Release {
   // A dry gate is never opened for nothing, and is never counted on for water.
   claim if succeeds {
     every at, position in result.positions {
-      if position.head < 0 {
+      if is_out_of_water(position.head) {
         position.discharge == 0 and every other: Length {
           if allows(gates[at], step, other) { position.opening <= other }
         }
@@ -76,7 +78,7 @@ pub fn allocate(gates: [Gate], step: Step, order: Total) -> Release {
 
 // The gate passes what `lookup` gives, or nothing if it's dry, at an opening that it may have. No
 // lower one passes as much.
-pub spec fn is_placed(gate: Gate, step: Step, position: Position) -> Bool {
+pub spec fn is_placed(gate: RatedGate, step: Step, position: Position) -> Bool {
   gate.head == position.head
     and position.is_held == (gate.held is not none)
     and allows(gate, step, position.opening)
@@ -88,27 +90,28 @@ pub spec fn is_placed(gate: Gate, step: Step, position: Position) -> Bool {
     }
 }
 
-spec fn can_be_set(gates: [Gate], step: Step) -> Bool {
+spec fn can_be_set(gates: [RatedGate], step: Step) -> Bool {
   (every gate in gates { gate.travel(step) is not none and is_in_table(gate) })
-    and (gates.size == 0 or any gate in gates { gate.head is some(head) and head >= 0 })
+    and (gates.size == 0
+      or any gate in gates { gate.head is some(head) and not is_out_of_water(head) })
 }
 
-spec fn least_of(gates: [Gate], step: Step) -> Int {
+spec fn least_of(gates: [RatedGate], step: Step) -> Int {
   range_list(0, gates.size).sum(at => at_end(gates, at, step, false))
 }
 
-spec fn most_of(gates: [Gate], step: Step) -> Int {
+spec fn most_of(gates: [RatedGate], step: Step) -> Int {
   range_list(0, gates.size).sum(at => at_end(gates, at, step, true))
 }
 
-spec fn at_end(gates: [Gate], at: Int, step: Step, is_top: Bool) -> Int {
+spec fn at_end(gates: [RatedGate], at: Int, step: Step, is_top: Bool) -> Int {
   gate = gates.get(at) else return 0
   travel = gate.travel(step) else return 0
   rated(gate, if is_top { travel.highest } else { travel.lowest })
 }
 
 pub proof fn a_larger_order_sets_no_gate_lower(
-  gates: [Gate],
+  gates: [RatedGate],
   step: Step,
   order: Total,
   larger: Total,
@@ -127,7 +130,7 @@ pub proof fn a_larger_order_sets_no_gate_lower(
   }
 }
 
-fn hoists_of(gates: [Gate], step: Step) -> List<Hoist> {
+fn hoists_of(gates: [RatedGate], step: Step) -> List<Hoist> {
   claim succeeds == can_be_set(gates, step)
   claim if succeeds { are_hoists_of(result, gates, step) }
 
@@ -137,7 +140,7 @@ fn hoists_of(gates: [Gate], step: Step) -> List<Hoist> {
   }
 
   // With every gate dry, the level is outside every table.
-  has_water = gates.any(gate => gate.head is some(head) and head >= 0)
+  has_water = gates.any(gate => gate.head is some(head) and not is_dry(head))
   if not has_water and not gates.is_empty() { fail Outside { gate: 0, reading: :level } }
 
   var hoists = List<Hoist>()

@@ -5,8 +5,8 @@ import /src/units/discharge { CubicMetresPerSecond }
 import /src/units/length { millimetres }
 
 // A gate whose discharges at these openings are the same at every head up to 1 m.
-fn gate_of(openings: List<Length>, row: List<Discharge>, held: Length? = none) -> Gate {
-  Gate { rating: Frozen.of(Rating(Axis([0, 1]), Axis(openings), [row, row])), head: 1, held }
+fn gate_of(openings: List<Length>, row: List<Discharge>, held: Length? = none) -> RatedGate {
+  RatedGate { rating: Frozen.of(Rating(Axis([0, 1]), Axis(openings), [row, row])), head: 1, held }
 }
 
 fn openings_of(release: Release) -> List<Length> { release.positions.map(gate => gate.opening) }
@@ -54,7 +54,7 @@ data Column { gap: Few, gain: Few, gain_with_head: Few }
 data DrawnGate { columns: [Column; 4], head: Few, held: Few? }
 type DrawnGates = List<DrawnGate> where 1 <= it.size <= 5
 
-fn DrawnGate.gate(self) -> Gate {
+fn DrawnGate.gate(self) -> RatedGate {
   var openings = List<Length>(), lower = List<Discharge>(), upper = List<Discharge>()
   var opening = -1, litres = 0, extra = 0
   for column in @columns {
@@ -68,21 +68,21 @@ fn DrawnGate.gate(self) -> Gate {
 
   held = @held.map(sixths => openings[0] + millimetres((opening - openings[0].units) * sixths / 6))
   rating = Rating(Axis([0, 0.006]), Axis(openings), [lower, upper])
-  Gate { rating: Frozen.of(rating), head: millimetres(@head), held }
+  RatedGate { rating: Frozen.of(rating), head: millimetres(@head), held }
 }
 
-fn looked_up(gate: Gate, opening: Length) -> Discharge {
+fn looked_up(gate: RatedGate, opening: Length) -> Discharge {
   head = gate.head else panic("a drawn gate has a head")
   if head < 0 { return 0 }
   interpolation.look_up(gate.rating.value, head, opening)?.discharge else panic("it's in the table")
 }
 
-fn sum_at(gates: [Gate], openings: [Length]) -> Total {
+fn sum_at(gates: [RatedGate], openings: [Length]) -> Total {
   List.filled_by(gates.size, at => looked_up(gates[at], openings[at]).units).sum()
 }
 
 // Every opening that a gate may be given, in rising order.
-fn choices(gate: Gate, step: Int) -> List<Length> {
+fn choices(gate: RatedGate, step: Int) -> List<Length> {
   if gate.held is some(opening) { return [opening] }
   marks = gate.rating.openings
   List
@@ -91,7 +91,7 @@ fn choices(gate: Gate, step: Int) -> List<Length> {
 }
 
 // The four rules as they're written in README.md, a step at a time.
-fn step_by_step(gates: [Gate], step: Int, order: Total) -> Release {
+fn step_by_step(gates: [RatedGate], step: Int, order: Total) -> Release {
   settings = gates.map(gate => choices(gate, step))
   var openings = settings.map(each => each[0]), next: NextStep? = none
   loop {
@@ -147,7 +147,7 @@ test "dry gates anywhere among drawn ones pass nothing, and change no other gate
   wet = drawn.map(gate => gate.gate())
   var gates = copy wet
   for (place, gate) in dry.first_items(3) {
-    gates.insert(Int(place) % (gates.size + 1), Gate {
+    gates.insert(Int(place) % (gates.size + 1), RatedGate {
       ..gate.gate(),
       head: millimetres(-1 - gate.head),
     })

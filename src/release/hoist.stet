@@ -10,31 +10,37 @@ import ./search
 // How far a hoist moves at a time.
 pub type Step = Length where it > 0
 
-// A gate with a negative head is dry, since its sill is above the water.
-pub data Gate {
+// All that a release knows of a gate, which is its table and not its geometry.
+pub data RatedGate {
   rating: Frozen<Rating>,
   head: Length?,  // This is none if the level is too far from the sill for a length to hold.
   held: Length?,
 }
 
+// A gate is dry if its sill is above the water.
+internal fn is_dry(head: Length) -> Bool { head < 0 }
+
+// The claims' own word for a dry gate. It's kept apart from `is_dry`, so that they check that too.
+pub spec fn is_out_of_water(head: Length) -> Bool { head < 0 }
+
 // A held gate may have only its held opening, and any other gate only one of its settings.
-pub spec fn allows(gate: Gate, step: Step, opening: Length) -> Bool {
+pub spec fn allows(gate: RatedGate, step: Step, opening: Length) -> Bool {
   if gate.held is some(held) { return opening == held }
   covers(gate.rating.openings, opening) and opening.units % step.units == 0
 }
 
 // The table covers all that it has to, which doesn't include a dry gate's head.
-pub spec fn is_in_table(gate: Gate) -> Bool {
+pub spec fn is_in_table(gate: RatedGate) -> Bool {
   gate.head is some(head)
-    and (head < 0 or covers(gate.rating.heads, head))
+    and (is_out_of_water(head) or covers(gate.rating.heads, head))
     and if gate.held is some(held) { covers(gate.rating.openings, held) } else { true }
 }
 
 // The litres per second that `lookup` gives for the gate at this opening, or -1 if it gives none.
 // A dry gate passes nothing.
-pub spec fn rated(gate: Gate, opening: Length) -> Int {
+pub spec fn rated(gate: RatedGate, opening: Length) -> Int {
   head = gate.head else return -1
-  if head < 0 { return 0 }
+  if is_out_of_water(head) { return 0 }
   interpolation.look_up(gate.rating.value, head, opening)?.discharge.units else -1
 }
 
@@ -46,7 +52,7 @@ internal data Travel { lowest: Length, highest: Length }
 
 // A held gate has just the one opening. Any other runs from its lowest setting to its highest, or
 // gives none if it has no setting.
-internal fn Gate.travel(self, step: Step) -> Travel? {
+internal fn RatedGate.travel(self, step: Step) -> Travel? {
   claim never panics
   claim if result is some(travel) {
     allows(self, step, travel.lowest) and allows(self, step, travel.highest)
@@ -68,7 +74,7 @@ internal fn Gate.travel(self, step: Step) -> Travel? {
 
 // A gate whose table covers all of its travel, and its head unless it's dry.
 internal type Hoist {
-  pub readonly gate: Gate,
+  pub readonly gate: RatedGate,
   pub readonly head: Length,
   pub readonly step: Step,
   pub readonly travel: Travel,
@@ -79,13 +85,13 @@ internal type Hoist {
     if allows(@gate, @step, opening) { @travel.lowest <= opening <= @travel.highest }
   }
 
-internal fn Hoist.new(gate: Gate, step: Step) -> Hoist {
+internal fn Hoist.new(gate: RatedGate, step: Step) -> Hoist {
   claim succeeds == is_in_table(gate)
   claim if succeeds { identical(result.gate, gate) and result.step == step }
 
   travel = gate.travel(step) else panic("a gate that has no setting was refused earlier")
   head = gate.head else fail Uncovered.level
-  if head >= 0 and gate.rating.heads.bracket(head) is none { fail Uncovered.level }
+  if not is_dry(head) and gate.rating.heads.bracket(head) is none { fail Uncovered.level }
   if gate.held is some(opening) and gate.rating.openings.bracket(opening) is none {
     fail Uncovered.held_opening
   }
@@ -108,7 +114,7 @@ internal fn Hoist.discharge(self, steps: Int) -> Discharge {
   claim never panics
   claim result.units == rated(@gate, @opening(steps))
 
-  if @head < 0 { return 0 }
+  if is_dry(@head) { return 0 }
   found = interpolation.look_up(@gate.rating.value, @head, @opening(steps))
     else panic("the table covers the head and the travel")
   found.discharge
@@ -142,12 +148,12 @@ internal fn Hoist.fewest_steps(self, steps: Int) -> Int {
   too_few + 1
 }
 
-pub proof fn wider_passes_no_less(gate: Gate, opening: Length, wider: Length) {
+pub proof fn wider_passes_no_less(gate: RatedGate, opening: Length, wider: Length) {
   require is_in_table(gate), opening <= wider
   require covers(gate.rating.openings, opening), covers(gate.rating.openings, wider)
   claim 0 <= rated(gate, opening) <= rated(gate, wider)
 
-  if gate.head is some(head) and head >= 0 {
+  if gate.head is some(head) and not is_out_of_water(head) {
     interpolation.lookups_never_fall(gate.rating.value, head, opening, head, wider)
   }
 }

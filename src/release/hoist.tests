@@ -1,9 +1,9 @@
 import /src/lookup/axis { Axis }
 
 // At a head of 2 m, this gate gains nothing from 1 m to 2 m, or above 3 m.
-fn terraced(head: Length? = 2, held: Length? = none) -> Gate {
+fn terraced(head: Length? = 2, held: Length? = none) -> RatedGate {
   rating = Rating(Axis([1, 2]), Axis([0.25, 1, 2, 3, 4.1]), [[1, 2, 2, 2, 2], [5, 20, 20, 30, 30]])
-  Gate { rating: Frozen.of(rating), head, held }
+  RatedGate { rating: Frozen.of(rating), head, held }
 }
 
 test "a gate's settings are the multiples of the step within its table, ends included" {

@@ -1,7 +1,7 @@
 // Why the bisection is sound: the total never falls from one stage to the next.
 part of allocation
 
-spec fn are_hoists_of(hoists: [Hoist], gates: [Gate], step: Step) -> Bool {
+spec fn are_hoists_of(hoists: [Hoist], gates: [RatedGate], step: Step) -> Bool {
   hoists.size == gates.size
     and every at, hoist in hoists { identical(hoist.gate, gates[at]) and hoist.step == step }
 }
@@ -17,7 +17,7 @@ spec fn flow_at(hoists: [Hoist], round: Int, turns: Int) -> Int {
   range_list(0, hoists.size).sum(gate => flow(hoists, round, turns, gate))
 }
 
-proof fn ends_are_the_reach(hoists: [Hoist], gates: [Gate], step: Step) {
+proof fn ends_are_the_reach(hoists: [Hoist], gates: [RatedGate], step: Step) {
   require are_hoists_of(hoists, gates, step)
   claim flow_at(hoists, 0, 0) == least_of(gates, step)
   claim flow_at(hoists, Int.max_value(), 0) == most_of(gates, step)
