@@ -19,78 +19,40 @@ pub fn parse(text: Str) -> List<Measurement> {
   }
 }
 
+// Lines are numbered from 1.
+data Line { number: Int, text: Str }
+
 // A row's cells, with the header's name for each.
 data Row { line: Int, names: [Text], cells: [Text] }
 
-// Reads a row from each line that isn't empty. CSV lets a quoted cell run over several lines, but a
-// ditto mark can't be told from a quote, and two of them would swallow the tests between.
-type Sheet { lines: List<Str>, reader: csv.LineReader, line: Size = 0, has_header: Bool = false }
+fn read_rows(text: Str) -> List<Measurement> {
+  lines = numbered(text.lines())
 
-// This doesn't use `csv.named_line_reader`, which refuses a repeated name even if it's never read.
-fn Sheet.new(text: Str) -> Sheet {
+  // This isn't `csv.named_line_reader`, which refuses a repeated name even if it's never read.
   var reader = csv.line_reader(',')
   reader.max_row_bytes = Size.largest()
-  Sheet { lines: text.lines(), reader }
-}
+  header_at =
+    lines.find_where(line => read_cells(edit reader, line)) else fail no_column(columns[0])
+  names = read_header(lines[header_at].number, reader.row)
 
-// Moves to the next row, or returns false if there's none.
-fn Sheet.next(edit self) -> Bool {
-  while @line < @lines.size {
-    if @has_header and starts_with_hash(@lines[@line]) {
-      fail Mistake {
-        line: @line + 1,
-        message: "a row can't start with #, so delete the row or the #",
-      }
-    }
-
-    found = @reader.add_line(@lines[@line])
-    @line += 1
-
-    // A lone CR gets into a cell only between quotes, and an editor may show it as a line's end.
-    is_open = match found {
-      :invalid(kind) => fail csv.ParseError { line: @line, kind }
-      :need_input => @reader.is_mid_row()
-      :row => @reader.row.any(cell => cell.has('\r'))
-    }
-
-    if is_open {
-      fail Mistake {
-        line: @line,
-        message: "a quoted cell isn't closed, and each test must be on one line",
-      }
-    }
-
-    if found is :row {
-      @has_header = true
-      return true
-    }
-  }
-
-  false
-}
-
-// Such a row may be a comment, or a test with an id such as "#5", and there's no telling which.
-// This looks at the line and not at its cells, since a comment needn't be valid CSV.
-fn starts_with_hash(line: Str) -> Bool {
-  unicode.trim(unicode.trim(line).trim_prefix("\"")).starts_with("#")
-}
-
-fn read_rows(text: Str) -> List<Measurement> {
-  var sheet = Sheet(text)
-  names = read_header(edit sheet)
   var measurements = List<Measurement>(), line_of_id = Map<Text, Int>()
-  while sheet.next() {
-    cells = sheet.reader.row
-    if cells.size != names.size {
-      fail csv.ParseError { line: sheet.line, kind: :wrong_cell_count }
+  for line in lines[header_at + 1..] {
+    check_is_not_commented(line)
+    if not read_cells(edit reader, line) { continue }
+
+    row = Row { line: line.number, names, cells: reader.row }
+    if row.cells.size != names.size {
+      fail csv.ParseError { line: row.line, kind: :wrong_cell_count }
     }
 
     // A spreadsheet writes an empty row as bare commas.
-    if cells.all(text_in_cell => text_in_cell.is_blank()) { continue }
+    if row.cells.all(text_in_cell => text_in_cell.is_blank()) { continue }
 
-    row = Row { line: sheet.line, names, cells }
     id = row.cell("id")
-    if line_of_id.get(id.text) is some(line) { fail id.mistake("was already used on line {line}") }
+    if line_of_id.get(id.text) is some(first) {
+      fail id.mistake("was already used on line {first}")
+    }
+
     line_of_id[id.text] = id.line
     measurements.push(read_row(row))
   }
@@ -98,20 +60,55 @@ fn read_rows(text: Str) -> List<Measurement> {
   measurements
 }
 
-fn read_header(edit sheet: Sheet) -> List<Text> {
-  names = if sheet.next() { sheet.reader.row.map(name => name.trim().lower_ascii()) } else { [] }
+fn numbered(lines: [Str]) -> List<Line> {
+  List.filled_by(lines.size, at => Line { number: at + 1, text: lines[at] })
+}
+
+// Puts the line's cells in `reader.row`, or returns false if the line is empty. CSV lets a quoted
+// cell run over several lines, but a ditto mark can't be told from a quote, and two of them would
+// swallow the tests between.
+fn read_cells(edit reader: csv.LineReader, line: Line) -> Bool {
+  found = reader.add_line(line.text)
+
+  // A lone CR gets into a cell only between quotes, and an editor may show it as a line's end.
+  is_open = match found {
+    :invalid(kind) => fail csv.ParseError { line: line.number, kind }
+    :need_input => reader.is_mid_row()
+    :row => reader.row.any(cell => cell.has('\r'))
+  }
+
+  if is_open {
+    fail line.mistake("a quoted cell isn't closed, and each test must be on one line")
+  }
+
+  found is :row
+}
+
+// Such a row may be a comment, or a test with an id such as "#5", and there's no telling which.
+// This looks at the line and not at its cells, since a comment needn't be valid CSV.
+fn check_is_not_commented(line: Line) {
+  if unicode.trim(unicode.trim(line.text).trim_prefix("\"")).starts_with("#") {
+    fail line.mistake("a row can't start with #, so delete the row or the #")
+  }
+}
+
+fn Line.mistake(self, message: Str) -> Mistake { Mistake { line: @number, message } }
+
+fn read_header(line: Int, cells: [Text]) -> List<Text> {
+  names = cells.map(name => name.trim().lower_ascii())
   for column in columns {
     count = names.count(name => name == column)
-    if count == 0 {
-      fail Mistake { line: none, message: "the header has no column named {column}" }
-    }
-
+    if count == 0 { fail no_column(column) }
     if count > 1 {
-      fail Mistake { line: sheet.line, message: "two columns have the same name, {column}" }
+      fail Mistake { line, message: "two columns have the same name, {column}" }
     }
   }
 
   names
+}
+
+fn no_column(column: Str) -> Mistake {
+  Mistake { line: none, message: "the header has no column named {column}" }
 }
 
 fn read_row(row: Row) -> Measurement {

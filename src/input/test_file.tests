@@ -69,11 +69,11 @@ table Note      | typed: Str      | is_closed: Bool {
 }
 
 // A line of a sheet. An empty row is bare commas, and a blank line has nothing at all.
-type Line = test_row(Note) | empty_row | blank
+type Typed = test_row(Note) | empty_row | blank
 
 test "each line that's filled in is one test, or the first open quote is named" (
   title: Note?,
-  lines: [Line],
+  lines: [Typed],
   place: u8,
   is_crlf: Bool,
 ) {
