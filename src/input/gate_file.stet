@@ -51,24 +51,15 @@ pub fn parse(text: Str) -> Plan {
 
   settings = read_settings(text)
   geometry = read_gate(settings)
-  name: Text? = if settings.fields.get(:gate_name) is some(field) { field.label() } else { none }
+  name = settings.optional(:gate_name, field => field.label())
   heads = read_heads(settings.required(:heads), geometry)
   openings = read_openings(settings.required(:openings), geometry)
-  band = if settings.fields.get(:band) is some(field) {
-    read_band(field)
-  } else {
-    regime.default_band
-  }
-
-  outlier_limit = if settings.fields.get(:outlier_limit) is some(field) {
-    read_outlier_limit(field)
-  } else {
-    fit.default_outlier_limit
-  }
-
+  band = settings.optional(:band, read_band) else regime.default_band
+  outlier_limit =
+    settings.optional(:outlier_limit, read_outlier_limit) else fit.default_outlier_limit
   coefficient_ranges = CoefficientRanges {
-    weir: read_coefficient_range(settings, :weir_range) else default_ranges.weir,
-    orifice: read_coefficient_range(settings, :orifice_range) else default_ranges.orifice,
+    weir: settings.optional(:weir_range, read_coefficient_range) else default_ranges.weir,
+    orifice: settings.optional(:orifice_range, read_coefficient_range) else default_ranges.orifice,
   }
 
   // This comes before the axes are made, since a mistyped range may not fit in memory.
@@ -120,6 +111,11 @@ fn read_settings(text: Str) -> Settings {
 
 fn Settings.required(self, key: Key) -> Field {
   @fields.get(key) else fail Mistake { line: none, message: "{key.spelling}: is missing" }
+}
+
+// Returns none if the setting isn't given.
+fn Settings.optional<T>(self, key: Key, reader: fn(Field) -> T fails Mistake) -> T? {
+  reader(try @fields.get(key))
 }
 
 fn read_gate(settings: Settings) -> Gate {
@@ -238,9 +234,7 @@ fn read_outlier_limit(field: Field) -> OutlierLimit {
   fail field.mistake("expected a whole percentage above zero, such as \"10%\"")
 }
 
-// Returns none if the setting isn't given.
-fn read_coefficient_range(settings: Settings, key: Key) -> CoefficientRange? {
-  field = try settings.fields.get(key)
+fn read_coefficient_range(field: Field) -> CoefficientRange {
   if field.text.cut_text(" to ") is (first, some(second))
       and read_bound(first.trim()) is some(low)
       and read_bound(second.trim()) is some(high)
