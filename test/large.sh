@@ -1,13 +1,9 @@
 #!/bin/sh
 # Builds a table of a million cells from 50,000 tests, and checks the written files with awk.
 set -eu
+. "$(dirname "$0")/helpers.sh"
 
-example=$(dirname "$0")/../example
-grep -v -e '^heads' -e '^openings' "$example/gate.txt" > gate.txt
-cat >> gate.txt <<END
-heads = 0.000 m to 10.000 m step 0.001 m
-openings = 0.000 m to 10.000 m step 0.100 m
-END
+gate_with_grid '0.000 m to 10.000 m step 0.001 m' '0.000 m to 10.000 m step 0.100 m' > gate.txt
 awk -F, 'NR == 1 { print; next } { for (i = 0; i < 3847; i++) print i "-" $0 }' \
   "$example/tests.csv" > tests.csv
 

@@ -1,13 +1,9 @@
 #!/bin/sh
 # Builds a grid of just 5000000 cells, and looks a reading up in a table that has more.
 set -eu
+. "$(dirname "$0")/helpers.sh"
 
-example=$(dirname "$0")/../example
-grep -v -e '^heads' -e '^openings' "$example/gate.txt" > gate.txt
-cat >> gate.txt <<END
-heads = 0.000 m to 9.999 m step 0.001 m
-openings = 0.000 m to 4.990 m step 0.010 m
-END
+gate_with_grid '0.000 m to 9.999 m step 0.001 m' '0.000 m to 4.990 m step 0.010 m' > gate.txt
 
 "$PROGRAM" build gate.txt "$example/tests.csv" --out rating > out
 echo 'Wrote 10000 heads by 500 openings to rating. Tests: 10 used, 3 set aside.' | diff - out

@@ -1,13 +1,9 @@
 #!/bin/sh
 # Writes into a folder while a build of 5000000 cells is saving there.
 set -eu
+. "$(dirname "$0")/helpers.sh"
 
-example=$(dirname "$0")/../example
-grep -v -e '^heads' -e '^openings' "$example/gate.txt" > big.txt
-cat >> big.txt <<END
-heads = 0.001 m to 5.000 m step 0.001 m
-openings = 0.005 m to 5.000 m step 0.005 m
-END
+gate_with_grid '0.001 m to 5.000 m step 0.001 m' '0.005 m to 5.000 m step 0.005 m' > big.txt
 
 for name in notes.txt gate.txt; do
   rm -rf rating code

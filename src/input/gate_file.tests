@@ -1,3 +1,5 @@
+import ./mistakes { mistake_in }
+
 const sample = """
   # A comment
   sill elevation = -2.400 m
@@ -9,12 +11,8 @@ const sample = """
   """
 
 // Returns the mistake in the sample once `before` is replaced with `after`.
-fn mistake_after(before: Str, after: Str) -> Text { mistake_in(sample.replace(before, after)) }
-
-fn mistake_in(text: Str) -> Text {
-  _ = parse(text) catch mistake { return "{mistake.line else 0}: {mistake.message}" }
-
-  "accepted"
+fn mistake_after(before: Str, after: Str) -> Text {
+  mistake_in(parse, sample.replace(before, after))
 }
 
 test "the geometry and the grid are read, and the rest has defaults" {
@@ -128,7 +126,7 @@ test "a mistake anywhere is reported, however long a range is" (end: VastEnd) {
     ("# A comment", "orifice coefficient range = 1", "1: orifice coefficient range: expected"),
   )
   file = sample.replace("0.000 m to 1.000 m step 0.500 m", vast).replace(before, after)
-  expect mistake_in(file).starts_with(expected)
+  expect mistake_in(parse, file).starts_with(expected)
 }
 
 // The sample's settings with this grid, on a gate that can open as far as any length.
@@ -159,20 +157,24 @@ test "a grid may have 5000000 cells, and not a row or a column more" (drawn: Cou
   most = 5_000_000 / count
   plan = parse(with_grid(axis_of(count), axis_of(most)))
   expect plan.heads.marks.size == count and plan.openings.marks.size == most
-  expect mistake_in(with_grid(axis_of(count), axis_of(most + 1))) == too_large(count, most + 1)
-  expect mistake_in(with_grid(axis_of(most + 1), axis_of(count))) == too_large(most + 1, count)
+  expect mistake_in(parse, with_grid(axis_of(count), axis_of(most + 1)))
+    == too_large(count, most + 1)
+  expect mistake_in(parse, with_grid(axis_of(most + 1), axis_of(count)))
+    == too_large(most + 1, count)
 }
 
 type VastCount = Int where it >= 50_000_000_000_000
 
 test "a grid that no machine could hold is refused with its counts" (vast: VastCount) {
   (heads, openings) = each((vast, 2), (2, vast), (vast, vast))
-  expect mistake_in(with_grid(axis_of(heads), axis_of(openings))) == too_large(heads, openings)
+  expect mistake_in(parse, with_grid(axis_of(heads), axis_of(openings)))
+    == too_large(heads, openings)
 }
 
 test "the largest grid that can be written is refused with its counts" {
   all = "0.000 m to 9223372036854775.807 m step 0.001 m"
-  expect mistake_in(with_grid(all, all)) == too_large(9223372036854775808, 9223372036854775808)
+  expect mistake_in(parse, with_grid(all, all))
+    == too_large(9223372036854775808, 9223372036854775808)
 }
 
 type Few = Int where 0 <= it <= 3
@@ -193,6 +195,6 @@ test "ranges are accepted exactly when all their values rise, and give just thos
   if values.size >= 2 and values.is_sorted() and Set.of(values).size == values.size {
     expect parse(file).heads.marks == values
   } else {
-    expect mistake_in(file).starts_with("6: heads: ")
+    expect mistake_in(parse, file).starts_with("6: heads: ")
   }
 }

@@ -1,13 +1,10 @@
+import ./mistakes { mistake_in }
+
 const sample = """
   head,level,m3/s at 0.000 m,m3/s at 1.000 m
   1.000 m,101.000 m,0.000,10.000
   2.000 m,102.000 m,0.000,20.000
   """
-
-fn mistake_in(text: Str) -> Text {
-  _ = parse(text) catch mistake { return "{mistake.line else 0}: {mistake.message}" }
-  "accepted"
-}
 
 test "a damaged lookup is refused" {
   (before, after, expected) = each(
@@ -26,12 +23,12 @@ test "a damaged lookup is refused" {
     ),
     ("m,0.000,20", "m,21.000,20", "0: discharge falls as the opening widens to 1.000 m"),
   )
-  expect mistake_in(sample.replace(before, after)).starts_with(expected)
+  expect mistake_in(parse, sample.replace(before, after)).starts_with(expected)
 }
 
 test "a lookup that's cut short anywhere is refused" {
   expect parse(sample).sill_elevation == 100
-  expect mistake_in(sample[..each(0..sample.size)]) != "accepted"
+  expect mistake_in(parse, sample[..each(0..sample.size)]) != "accepted"
 }
 
 // A cut at the end of a later row can't be told from a shorter table.

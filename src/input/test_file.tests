@@ -1,11 +1,8 @@
+import ./mistakes { mistake_in }
+
 const header = "id,source,head,opening,discharge\n"
 const one_line = "a quoted cell isn't closed, and each test must be on one line"
 const commented = "a row can't start with #, so delete the row or the #"
-
-fn mistake_in(text: Str) -> Text {
-  _ = parse(text) catch mistake { return "{mistake.line else 0}: {mistake.message}" }
-  "accepted"
-}
 
 test "field and model tests are read at full size" {
   expect parse(
@@ -48,9 +45,9 @@ test "other columns never change which tests are read" (others: [Other]) {
   for row in rows { writer.write_row(row) }
   text = writer.take_text()
   if unicode.trim(rows[1][0].cut('\n').0).starts_with("#") {
-    expect mistake_in(text) == "2: {commented}"
+    expect mistake_in(parse, text) == "2: {commented}"
   } else if others.any(other => other.words.has('\n') or other.words.has('\r')) {
-    expect mistake_in(text) == "2: {one_line}"
+    expect mistake_in(parse, text) == "2: {one_line}"
   } else {
     expect parse(text) == parse(plain)
   }
@@ -100,7 +97,7 @@ test "each line that's filled in is one test, or the first open quote is named" 
 
   text = sheet.join(if is_crlf { "\r\n" } else { "\n" })
   if open_lines.first() is some(first) {
-    expect mistake_in(text) == "{first}: {one_line}"
+    expect mistake_in(parse, text) == "{first}: {one_line}"
   } else {
     expect parse(text).map(found => found.id) == ids
   }
@@ -133,13 +130,13 @@ test "the first row that starts with # is named, whichever column comes first" (
   }
 
   if starts.find_where(start => start.is_commented) is some(at) {
-    expect mistake_in(text) == "{(at + 2) * gap.size + 1}: {commented}"
+    expect mistake_in(parse, text) == "{(at + 2) * gap.size + 1}: {commented}"
   } else {
     expect parse(text).size == starts.size
   }
 }
 
-expect mistake_in("notes,{header}#,F1,field,5.000 m,1.000 m,56 m3/s") == "2: {commented}"
+expect mistake_in(parse, "notes,{header}#,F1,field,5.000 m,1.000 m,56 m3/s") == "2: {commented}"
 
 test "no quote hides a line, whichever cells have one and however the lines end" {
   var text = "id,source,head,opening,discharge,notes\n"
@@ -154,7 +151,7 @@ test "no quote hides a line, whichever cells have one and however the lines end"
 
 test "a column that's read can't be given twice" {
   again = each("id", "source", "head", "opening", "discharge", "Head", " head ")
-  expect mistake_in("{again},{header}").starts_with("1: two columns have the same name")
+  expect mistake_in(parse, "{again},{header}").starts_with("1: two columns have the same name")
 }
 
 test "a mistake is reported with its line" {
@@ -175,7 +172,8 @@ test "a mistake is reported with its line" {
     ("F2,field,5.000 m", "3: a row has a different number of cells"),
     ("F2,field,5.000 m,1.000 m,56 m3/s,", "3: a row has a different number of cells"),
   )
-  expect mistake_in(header + "F1,field,5.000 m,1.000 m,56 m3/s\n" + row).starts_with(expected)
+  expect mistake_in(parse, header + "F1,field,5.000 m,1.000 m,56 m3/s\n" + row)
+    .starts_with(expected)
 }
 
 test "a line may be of any length" {
@@ -183,5 +181,7 @@ test "a line may be of any length" {
   expect parse("notes,{header}\"{notes}\",F1,field,5.000 m,1.000 m,56 m3/s").size == 1
 }
 
-expect mistake_in("id,source,head,opening\n") == "0: the header has no column named discharge"
-expect mistake_in("") == "0: the header has no column named id"
+expect mistake_in(parse, "id,source,head,opening\n")
+  == "0: the header has no column named discharge"
+
+expect mistake_in(parse, "") == "0: the header has no column named id"
