@@ -206,7 +206,7 @@ fn look_up(file: cli.File, reading: Reading) {
   // The answer is the table's own, at the head and the opening that were asked for.
   claim before answer.found(shown, head, opening, found) {
     any lookup_file.parse(_) returned lookup {
-      identical(shown, lookup.rating)
+      identical(shown, lookup.rating.value)
         and asks_for(reading, lookup.sill_elevation, head, opening)
         and interpolation.look_up(shown, head, opening) == found
     }
@@ -217,7 +217,7 @@ fn look_up(file: cli.File, reading: Reading) {
     any lookup_file.parse(_) returned lookup {
       every head: Length, opening: Length {
         if asks_for(reading, lookup.sill_elevation, head, opening) {
-          interpolation.look_up(lookup.rating, head, opening) is none
+          interpolation.look_up(lookup.rating.value, head, opening) is none
         }
       }
     }
@@ -228,10 +228,10 @@ fn look_up(file: cli.File, reading: Reading) {
   opening = read_length("--opening", reading.opening)
   lookup = read_lookup(file)
   if read_head(reading.head, reading.level, lookup.sill_elevation) is some(head)
-      and interpolation.look_up(lookup.rating, head, opening) is some(found) {
-    Console.print(answer.found(lookup.rating, head, opening, found).trim_end())
+      and interpolation.look_up(lookup.rating.value, head, opening) is some(found) {
+    Console.print(answer.found(lookup.rating.value, head, opening, found).trim_end())
   } else {
-    fail Failure.refused(answer.outside(lookup.sill_elevation, lookup.rating))
+    fail Failure.refused(answer.outside(lookup.sill_elevation, lookup.rating.value))
   }
 }
 
@@ -305,16 +305,11 @@ fn read_holds(holds: [Text], gate_count: Size) -> List<Length?> {
   openings
 }
 
-data SharedLookup { sill_elevation: Length, rating: Frozen<rating.Rating> }
-
 // A repeated file is read once, since it may be large, or a pipe.
-fn read_lookups(files: [cli.File]) -> List<SharedLookup> {
-  var by_name = Map<Text, SharedLookup>(), lookups = List<SharedLookup>()
+fn read_lookups(files: [cli.File]) -> List<Lookup> {
+  var by_name = Map<Text, Lookup>(), lookups = List<Lookup>()
   for file in files {
-    lookups.push(by_name.get_or_insert_by(file.text(), () => {
-      Lookup { sill_elevation, rating: table_read } = read_lookup(file)
-      SharedLookup { sill_elevation, rating: Frozen.of(table_read) }
-    }))
+    lookups.push(by_name.get_or_insert_by(file.text(), () => read_lookup(file)))
   }
 
   lookups

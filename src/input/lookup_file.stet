@@ -9,7 +9,8 @@ import /src/units/discharge { Discharge }
 import /src/units/length { Length }
 import ./fields { Field, Mistake }
 
-pub data Lookup { sill_elevation: Length, rating: Rating }
+// The table is frozen so that many gates can share it.
+pub data Lookup { sill_elevation: Length, rating: Frozen<Rating> }
 
 // The head and the level come before a row's discharges.
 const leading_columns = 2
@@ -43,7 +44,7 @@ fn read_rows(text: Str) -> Lookup {
   }
 
   sill_elevation = sill else fail Mistake { line: none, message: "has no rows" }
-  Lookup { sill_elevation, rating: Rating(axis_of("heads", heads), openings, rows) }
+  Lookup { sill_elevation, rating: Frozen.of(Rating(axis_of("heads", heads), openings, rows)) }
 }
 
 fn read_openings(names: [Text]) -> Axis {
