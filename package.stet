@@ -7,6 +7,7 @@ folder src/fitting trusted
 folder src/lookup trusted
 folder src/release trusted
 folder src/input trusted
+folder src/building trusted
 folder src/output trusted
 
 // All that this program may access. If its code needs more, stet check says what to add.

@@ -2,7 +2,7 @@
 import cli
 import error
 import io
-import ./builder { Built }
+import ./building/builder { Built }
 import ./fitting/field_tests
 import ./fitting/fit
 import ./fitting/measurement { Measurement }
@@ -15,7 +15,7 @@ import ./input/test_file
 import ./lookup/interpolation
 import ./lookup/rating
 import ./output/answer
-import ./output/checksums { Inputs }
+import ./output/checksums { Inputs, Outputs }
 import ./output/folder { Documents }
 import ./output/lookup_csv
 import ./output/printed_table
@@ -136,12 +136,9 @@ fn build(gate: cli.File, tests: cli.File, out: cli.File) {
   claim if succeeds { folder.save returned _ }
   claim before folder.save(_, documents, _) {
     any builder.build(asked, _) returned made {
-      documents.printed_table == printed_table.text(asked.name, made.fit.model, made.rating)
-        and documents.lookup == lookup_csv.text(asked.gate.sill_elevation, made.rating)
-        and documents.report == report.text(
-          asked.name, asked.outlier_limit, asked.coefficient_ranges, made.fit, made.findings,
-          made.deviation, documents.inputs, documents.printed_table, documents.lookup,
-        )
+      documents.outputs.printed_table == printed_table.text(asked.name, made.fit.model, made.rating)
+        and documents.outputs.lookup == lookup_csv.text(asked.gate.sill_elevation, made.rating)
+        and documents.report == report.text(asked, made, documents.inputs, documents.outputs)
     }
   }
 
@@ -157,18 +154,13 @@ fn build(gate: cli.File, tests: cli.File, out: cli.File) {
   inputs = Inputs { gate: gate_text, tests: tests_text }
 
   built = build_or_refuse(plan, measurements)
-  table_text = printed_table.text(plan.name, built.fit.model, built.rating)
-  lookup_text = lookup_csv.text(plan.gate.sill_elevation, built.rating)
-  report_text = report.text(
-    plan.name, plan.outlier_limit, plan.coefficient_ranges, built.fit, built.findings,
-    built.deviation, inputs, table_text, lookup_text,
-  )
-  save(out, [gate, tests], Documents {
-    printed_table: table_text,
-    lookup: lookup_text,
-    report: report_text,
-    inputs,
-  })
+  outputs = Outputs {
+    printed_table: printed_table.text(plan.name, built.fit.model, built.rating),
+    lookup: lookup_csv.text(plan.gate.sill_elevation, built.rating),
+  }
+
+  report_text = report.text(plan, built, inputs, outputs)
+  save(out, [gate, tests], Documents { inputs, outputs, report: report_text })
 
   used = built.fit.outcomes.count(outcome => outcome.verdict is :used(_))
   grid = "{plan.heads.marks.size} heads by {plan.openings.marks.size} openings"
@@ -185,9 +177,7 @@ fn build_or_refuse(plan: Plan, measurements: [Measurement]) -> Built {
       field_tests.Outvoted(found) => refusals.outvoted(found)
       checks.Flaw(flaw) => refusals.flaw(flaw)
       rating.Fall(fall) => fall.message()
-      builder.TooLarge(place) =>
-        "the discharge at a head of {length.text(place.head)} and an opening of "
-          + "{length.text(place.opening)} is too large to hold"
+      builder.TooLarge(place) => refusals.too_large(place)
     })
   }
 }

@@ -24,15 +24,6 @@ test "damaged input is built or refused, and never crashes" (
   plan = gate_file.parse(gate) catch _ { return }
   measurements = test_file.parse(tests) catch _ { return }
   built = build_or_refuse(plan, measurements) catch _ { return }
-  expect not report.text(
-    plan.name,
-    plan.outlier_limit,
-    plan.coefficient_ranges,
-    built.fit,
-    built.findings,
-    built.deviation,
-    Inputs { gate, tests },
-    "a table",
-    "a lookup",
-  ).contains("NaN")
+  outputs = Outputs { printed_table: "a table", lookup: "a lookup" }
+  expect not report.text(plan, built, Inputs { gate, tests }, outputs).contains("NaN")
 }

@@ -7,6 +7,9 @@ import sha256
 // The gate file and the test file, just as they were read.
 pub data Inputs { gate: Text, tests: Text }
 
+// The two files that give the discharges.
+pub data Outputs { printed_table: Text, lookup: Text }
+
 internal table BuildFile | file_name: Str {
   printed_table          | "table.txt"
   lookup                 | "lookup.csv"

@@ -7,10 +7,10 @@ import file_trees
 import io
 import system { Disk }
 import unix { FileInfo }
-import ./checksums { BuildFile, Inputs }
+import ./checksums { BuildFile, Inputs, Outputs }
 import ./replacing
 
-pub data Documents { printed_table: Text, lookup: Text, report: Text, inputs: Inputs }
+pub data Documents { inputs: Inputs, outputs: Outputs, report: Text }
 
 // The new folder takes the old one's place in one step, so an operator never finds one build's
 // table beside another's lookup or inputs. `sources` are the files that the build read.
@@ -36,8 +36,11 @@ pub fn save(folder: Path, documents: Documents, sources: [cli.File]) {
   }
 
   file_trees.save_tree_with(folder, options, (edit writer) => {
-    writer.add_file(BuildFile.printed_table.file_name, fill: add => add(documents.printed_table))
-    writer.add_file(BuildFile.lookup.file_name, fill: add => add(documents.lookup))
+    writer.add_file(
+      BuildFile.printed_table.file_name,
+      fill: add => add(documents.outputs.printed_table),
+    )
+    writer.add_file(BuildFile.lookup.file_name, fill: add => add(documents.outputs.lookup))
     writer.add_file(BuildFile.report.file_name, fill: add => add(documents.report))
     writer.add_file(BuildFile.gate.file_name, fill: add => add(documents.inputs.gate))
     writer.add_file(BuildFile.tests.file_name, fill: add => add(documents.inputs.tests))

@@ -1,6 +1,7 @@
 // Tells the engineer why no table was built or saved, and what to look at.
 pub module
 
+import /src/building/builder { TooLarge }
 import /src/fitting/field_tests { Outvoted }
 import /src/fitting/fit { NoFit, Outcome }
 import /src/fitting/ranges { OutOfRange }
@@ -66,6 +67,11 @@ pub fn flaw(found: Flaw) -> Text {
     :jumps =>
       "the two sides of a regime boundary differ by more than {checks.tolerance} m3/s, {place}"
   }
+}
+
+pub fn too_large(place: TooLarge) -> Text {
+  "the discharge at a head of {length.text(place.head)} and an opening of "
+    + "{length.text(place.opening)} is too large to hold"
 }
 
 pub fn occupied(out: Str, found: Occupied) -> Text {

@@ -2,15 +2,17 @@
 pub module
 
 import unicode { Align }
+import /src/building/builder { Built }
 import /src/fitting/fit { Fit, Outcome, OutlierLimit, Reason }
 import /src/fitting/measurement { Measurement }
 import /src/fitting/ranges { CoefficientRanges }
 import /src/hydraulics/checks { Findings }
 import /src/hydraulics/flow { Model }
 import /src/hydraulics/regime { Regime }
+import /src/input/gate_file { Plan }
 import /src/lookup/accuracy { Deviation }
 import /src/units/length
-import ./checksums { Inputs }
+import ./checksums { Inputs, Outputs }
 import ./printed_table
 
 pub table explain(reason: Reason) -> Str {
@@ -22,27 +24,17 @@ pub table explain(reason: Reason) -> Str {
   :outlier       => "its coefficient is beyond the outlier limit"
 }
 
-pub fn text(
-  name: Text?,
-  limit: OutlierLimit,
-  allowed: CoefficientRanges,
-  fitted: Fit,
-  findings: Findings,
-  deviation: Deviation,
-  inputs: Inputs,
-  table_text: Str,
-  lookup_text: Str,
-) -> Text {
+pub fn text(plan: Plan, built: Built, inputs: Inputs, outputs: Outputs) -> Text {
   sections = [
-    printed_table.title("Rating report", name),
-    settings_section(fitted.model, limit, allowed),
+    printed_table.title("Rating report", plan.name),
+    settings_section(built.fit.model, plan.outlier_limit, plan.coefficient_ranges),
     inputs_section(inputs),
-    outputs_section(table_text, lookup_text),
-    coefficients_section(fitted),
-    checks_section(findings),
-    lookup_section(deviation),
-    residuals_section(fitted),
-    set_aside_section(fitted.outcomes),
+    outputs_section(outputs),
+    coefficients_section(built.fit),
+    checks_section(built.findings),
+    lookup_section(built.deviation),
+    residuals_section(built.fit),
+    set_aside_section(built.fit.outcomes),
   ]
   checksums.sealed(sections.join("\n") + "\n")
 }
@@ -71,12 +63,12 @@ fn inputs_section(inputs: Inputs) -> Text {
     """
 }
 
-fn outputs_section(table_text: Str, lookup_text: Str) -> Text {
+fn outputs_section(outputs: Outputs) -> Text {
   """
     {checksums.outputs_heading}
     The table and the lookup were written with these SHA-256 checksums.
-    {checksums.line_for(:printed_table, table_text)}
-    {checksums.line_for(:lookup, lookup_text)}
+    {checksums.line_for(:printed_table, outputs.printed_table)}
+    {checksums.line_for(:lookup, outputs.lookup)}
 
     """
 }

@@ -2,6 +2,8 @@ import /src/fitting/draws { Draw }
 import /src/fitting/ranges { default_ranges }
 import /src/hydraulics/regime { default_band }
 import /src/hydraulics/samples { sample_gate }
+import /src/lookup/axis { Axis }
+import /src/lookup/rating { Rating }
 import /src/units/length { Length }
 
 fn point(id: Str, head: Length, opening: Length, discharge: F64) -> Measurement {
@@ -9,11 +11,27 @@ fn point(id: Str, head: Length, opening: Length, discharge: F64) -> Measurement 
 }
 
 fn report_on(points: [Measurement]) -> Text {
-  findings = Findings { slope_count: 6, boundary_count: 2 }
-  deviation = Deviation { head: 0.25, opening: 0.75, difference: 0.963 }
+  // A report shows nothing of the grid or the table.
+  grid = Axis([0, 1])
+  plan = Plan {
+    name: "Gate 2",
+    gate: sample_gate,
+    heads: grid,
+    openings: grid,
+    band: default_band,
+    outlier_limit: 10,
+    coefficient_ranges: default_ranges,
+  }
+
+  built = Built {
+    fit: fit.fit(plan.gate, plan.band, plan.outlier_limit, points),
+    findings: Findings { slope_count: 6, boundary_count: 2 },
+    rating: Rating(grid, grid, [[0, 0], [0, 1]]),
+    deviation: Deviation { head: 0.25, opening: 0.75, difference: 0.963 },
+  }
+
   inputs = Inputs { gate: "a gate\n", tests: "its tests\n" }
-  fitted = fit.fit(sample_gate, default_band, 10, points)
-  text("Gate 2", 10, default_ranges, fitted, findings, deviation, inputs, "a table\n", "a lookup\n")
+  text(plan, built, inputs, Outputs { printed_table: "a table\n", lookup: "a lookup\n" })
 }
 
 // A and B are at one point, so they're rated at their geometric mean, which is 52.5.

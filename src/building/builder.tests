@@ -1,9 +1,9 @@
-import ./fitting/ranges { CoefficientRange, CoefficientRanges, default_ranges }
-import ./hydraulics/gate { Gate }
-import ./hydraulics/regime { default_band }
-import ./hydraulics/samples { sample_gate, sample_model }
-import ./lookup/axis { Axis }
-import ./units/length { millimetres }
+import /src/fitting/ranges { CoefficientRange, CoefficientRanges, default_ranges }
+import /src/hydraulics/gate { Gate }
+import /src/hydraulics/regime { default_band }
+import /src/hydraulics/samples { sample_gate, sample_model }
+import /src/lookup/axis { Axis }
+import /src/units/length { millimetres }
 
 fn plan_for(gate: Gate, heads: Axis, openings: Axis) -> Plan {
   Plan {

@@ -1,15 +1,17 @@
 // Takes a gate and its tests to a checked rating table, or says why there can't be one.
-import ./fitting/field_tests { Outvoted }
-import ./fitting/fit { Fit }
-import ./fitting/measurement { Measurement }
-import ./fitting/ranges { OutOfRange }
-import ./hydraulics/checks { Findings }
-import ./hydraulics/flow { Model }
-import ./input/gate_file { Plan }
-import ./lookup/accuracy { Deviation }
-import ./lookup/rating { Rating }
-import ./units/discharge { Discharge }
-import ./units/length { Length }
+pub module
+
+import /src/fitting/field_tests { Outvoted }
+import /src/fitting/fit { Fit }
+import /src/fitting/measurement { Measurement }
+import /src/fitting/ranges { OutOfRange }
+import /src/hydraulics/checks { Findings }
+import /src/hydraulics/flow { Model }
+import /src/input/gate_file { Plan }
+import /src/lookup/accuracy { Deviation }
+import /src/lookup/rating { Rating }
+import /src/units/discharge { Discharge }
+import /src/units/length { Length }
 
 pub data Built { fit: Fit, findings: Findings, rating: Rating, deviation: Deviation }
 
