@@ -14,5 +14,5 @@ folder src/output trusted
 limits src/main.stet
   may read args
   may edit $--out
-  only src/main, src/output/folder, src/output/replacing may use files.read
+  only src/commands/reading, src/output/folder, src/output/replacing may use files.read
   only src/output/folder may use files except files.read
