@@ -1,28 +1,11 @@
-// The spillway command. It reads the files, calls the layers and turns failures into exit codes.
+// The spillway command. It reads the options, runs a command and turns a failure into an exit code.
 import cli
-import error
 import io
-import ./building/builder { Built }
-import ./commands/failure { Failure }
+import ./building/builder
+import ./commands/build { BuildOptions }
 import ./commands/lookup { Reading }
-import ./commands/reading { bad_file, read_text }
 import ./commands/release { GateFiles, Order }
-import ./fitting/field_tests
-import ./fitting/fit
-import ./fitting/measurement { Measurement }
-import ./fitting/ranges
-import ./hydraulics/checks
-import ./input/fields { Mistake }
-import ./input/gate_file { Plan }
-import ./input/test_file
-import ./lookup/rating
-import ./output/checksums { Inputs, Outputs }
-import ./output/folder { Documents }
-import ./output/lookup_csv
-import ./output/printed_table
-import ./output/refusals
-import ./output/replacing
-import ./output/report
+import ./output/folder
 
 // Nothing is written but a build's folder, and only once the build has passed its checks.
 claim never uses files except [files.read, folder.save]
@@ -37,12 +20,7 @@ type Command =
   // set the gates for an ordered discharge, from a lookup for each
   | release(files: GateFiles, Order)
 
-data BuildOptions {
-  out: cli.File,  // the folder to create, or an earlier build's to replace
-}
-
 Options is cli.Cli { command as "COMMAND" }
-BuildOptions is cli.Cli { out as "--out FOLDER" }
 
 fn main() -> u8 {
   options = cli.read<Options>("spillway") catch e { return cli.report(e) }
@@ -64,95 +42,8 @@ fn complain(exit_code: u8, message: Str) -> u8 {
 
 fn run(command: Command) {
   match command {
-    :build(gate, tests, options) => build(gate, tests, options.out)
+    :build(gate, tests, options) => build.run(gate, tests, options.out)
     :lookup(file, reading) => lookup.run(file, reading)
     :release(files, order) => release.run(files, order)
-  }
-}
-
-fn build(gate: cli.File, tests: cli.File, out: cli.File) {
-  // What's built is the plan and all of the tests, just as they were read.
-  claim before builder.build(asked, given) {
-    (any gate_file.parse(_) returned written { identical(asked, written) })
-      and any test_file.parse(_) returned listed { identical(given, listed) }
-  }
-
-  // The copies give the very plan and tests that the table was built from.
-  claim before folder.save(_, documents, _) {
-    any builder.build(asked, given) returned _ {
-      (gate_file.parse(documents.inputs.gate) returns copied_plan and identical(asked, copied_plan))
-        and (test_file.parse(documents.inputs.tests) returns copied_tests
-          and identical(given, copied_tests))
-    }
-  }
-
-  // Each copy is the whole text that was read from its own file.
-  claim before folder.save(_, documents, _) {
-    (any io.read_text(path, _) returned text {
-      identical(path, gate.path()) and documents.inputs.gate == text
-    })
-      and any io.read_text(path, _) returned text {
-        identical(path, tests.path()) and documents.inputs.tests == text
-      }
-  }
-
-  // The three documents are made from one build, and are saved together.
-  claim folder.save.calls.size <= 1
-  claim if succeeds { folder.save returned _ }
-  claim before folder.save(_, documents, _) {
-    any builder.build(asked, _) returned made {
-      documents.outputs.printed_table == printed_table.text(asked.name, made.fit.model, made.rating)
-        and documents.outputs.lookup == lookup_csv.text(asked.gate.sill_elevation, made.rating)
-        and documents.report == report.text(asked, made, documents.inputs, documents.outputs)
-    }
-  }
-
-  replacing.check_before_reading(out.path()) catch found {
-    fail Failure.not_saved(refusals.occupied(out.text(), found))
-  }
-
-  // Each input is read just once, since it may be a pipe, or be edited while the build runs.
-  gate_text = read_text(gate.path())
-  plan = gate_file.parse(gate_text) catch Mistake(e) { fail bad_file(gate.text(), e) }
-  tests_text = read_text(tests.path())
-  measurements = test_file.parse(tests_text) catch Mistake(e) { fail bad_file(tests.text(), e) }
-  inputs = Inputs { gate: gate_text, tests: tests_text }
-
-  built = build_or_refuse(plan, measurements)
-  outputs = Outputs {
-    printed_table: printed_table.text(plan.name, built.fit.model, built.rating),
-    lookup: lookup_csv.text(plan.gate.sill_elevation, built.rating),
-  }
-
-  report_text = report.text(plan, built, inputs, outputs)
-  save(out, [gate, tests], Documents { inputs, outputs, report: report_text })
-
-  used = built.fit.outcomes.count(outcome => outcome.verdict is :used(_))
-  grid = "{plan.heads.marks.size} heads by {plan.openings.marks.size} openings"
-  Console.print(
-    "Wrote {grid} to {out.text()}. Tests: {used} used, {measurements.size - used} set aside."
-  )
-}
-
-fn build_or_refuse(plan: Plan, measurements: [Measurement]) -> Built {
-  builder.build(plan, measurements) catch failure {
-    fail Failure.refused(match failure {
-      fit.NoFit(no_fit) => refusals.no_fit(no_fit)
-      ranges.OutOfRange(found) => refusals.out_of_range(found)
-      field_tests.Outvoted(found) => refusals.outvoted(found)
-      checks.Flaw(flaw) => refusals.flaw(flaw)
-      rating.Fall(fall) => fall.message()
-      builder.TooLarge(place) => refusals.too_large(place)
-    })
-  }
-}
-
-fn save(out: cli.File, sources: [cli.File], documents: Documents) {
-  folder.save(out.path(), documents, sources) catch failure {
-    fail Failure.not_saved(match failure {
-      replacing.Occupied(found) => refusals.occupied(out.text(), found)
-      io.Error(e) => e.unquoted()
-      error.Error(e) => "{out.text()}: {e}"
-    })
   }
 }

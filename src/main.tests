@@ -1,6 +1,6 @@
 // The tests of the commands are in tests/, with a file for each subject. This lets them run main.
 import server/scenarios { write_file }
-import ./tests/helpers { damaged, example_gate, example_tests, text_of }
+import ./tests/helpers { example_gate, example_tests, text_of }
 
 // Runs a test's commands on a machine that has the example, and another gate and its tests.
 // That gate needs more than another width to get another table, since the fit absorbs a width.
@@ -12,18 +12,4 @@ pub fn with_tool(scene: fn()) {
     write_file("other.csv", text_of(example_tests).replace("26.3 m3/s", "26.4 m3/s"))
     scene()
   })
-}
-
-test "damaged input is built or refused, and never crashes" (
-  position: u16,
-  new_byte: u8?,
-  is_gate: Bool,
-) {
-  gate = if is_gate { damaged(example_gate, position, new_byte) } else { text_of(example_gate) }
-  tests = if is_gate { text_of(example_tests) } else { damaged(example_tests, position, new_byte) }
-  plan = gate_file.parse(gate) catch _ { return }
-  measurements = test_file.parse(tests) catch _ { return }
-  built = build_or_refuse(plan, measurements) catch _ { return }
-  outputs = Outputs { printed_table: "a table", lookup: "a lookup" }
-  expect not report.text(plan, built, Inputs { gate, tests }, outputs).contains("NaN")
 }
